@@ -1,4 +1,4 @@
-fn at(row: Place, column: Place) -> Triangle { Triangle { row, column } }
+import ./samples { at }
 
 test "an upward triangle has a neighbor below it, and a downward one has one above" {
   expect at(2, 4).neighbors() == [at(2, 3), at(3, 4), at(2, 5)]
