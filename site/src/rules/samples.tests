@@ -1,4 +1,5 @@
 // Small panels for the tests of the rules.
+import random
 import ./grid { Diamond, Lean, Place, Triangle }
 import ./panel { Panel }
 
@@ -19,3 +20,30 @@ pub fn drawn(rows: [Str]) -> Panel {
 
   Panel(cloth)
 }
+
+// A hexagon with two triangles along each side, which can be finished in 20 ways.
+pub fn hexagon() -> Panel { drawn(["  ^v^v^", " ^v^v^v^", " v^v^v^v", "  v^v^v"]) }
+
+// The hexagon after a few careless stitches, which often leave it at a dead end.
+pub fn half_sewn(seed: u32) -> Panel {
+  var panel = hexagon(), rng = random.new(seed)
+  for triangle in rng.sample(panel.cloth.keys(), rng.below(16)) {
+    _ = panel.sew(Diamond.leaning(triangle, Lean.all[rng.below(3)]) else continue)
+  }
+
+  panel
+}
+
+// Counts the ways to finish by trying them all. It's the slow model that the search is held to.
+pub fn ways_to_finish(panel: Panel) -> Int {
+  first = panel.cloth.keys().first_where(triangle => panel.is_free(triangle)) else return 1
+  var ways = 0
+  for lean in Lean.all {
+    var next = copy panel
+    if next.sew(Diamond.leaning(first, lean) else continue) { ways += ways_to_finish(next) }
+  }
+
+  ways
+}
+
+expect ways_to_finish(hexagon()) == 20
