@@ -1,0 +1,37 @@
+import ./samples { diamond, drawn, half_sewn, hexagon, ways_to_finish }
+
+test "a hint picks a triangle that has only one neighbor left" {
+  var panel = drawn(["  ^v^", "v^v^v"])
+  expect take_hint(edit panel) == some(:sewed(diamond(1, 1, :left), true))
+  expect take_hint(edit panel) is some(:sewed(_, false))
+}
+
+test "at a dead end, a hint unpicks the mistake and keeps the good work that came after it" {
+  var panel = hexagon()
+  (mistake, good) = (diamond(1, 5, :left), diamond(3, 5, :right))
+  expect panel.sew(diamond(0, 2, :right)) and panel.sew(diamond(0, 6, :left))
+  expect panel.sew(mistake) and panel.sew(good)
+  expect take_hint(edit panel) == some(:unpicked([mistake]))
+  expect panel.diamonds.size == 3 and panel.diamonds.has(good)
+}
+
+test "there's no hint for a finished panel, or for cloth that nothing could cover" {
+  var finished = drawn(["^v"]), odd = drawn(["^v^"])
+  expect finished.sew(diamond(0, 0, :right))
+  expect take_hint(edit finished) is none and take_hint(edit odd) is none
+}
+
+test "hints alone finish a panel from anywhere" (seed: u32) {
+  var panel = half_sewn(seed)
+  while take_hint(edit panel) is not none { expect ways_to_finish(panel) > 0 }
+  expect panel.diamonds.size == 12
+}
+
+test "a hint unpicks no diamond that could have stayed" (seed: u32) {
+  var panel = half_sewn(seed)
+  some(:unpicked(removed)) = take_hint(edit panel) else return
+  for gone in removed {
+    var with_it = copy panel
+    expect with_it.sew(gone) and ways_to_finish(with_it) == 0
+  }
+}
