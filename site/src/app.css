@@ -1,0 +1,28 @@
+.workshop {
+  display: grid;
+  grid-template: "masthead bench" auto "wardrobe bench" 1fr / clamp(19rem, 30vw, 28rem) minmax(0, 1fr);
+  min-height: 100dvh;
+}
+
+.masthead { grid-area: masthead; padding: 2rem 2rem 0 }
+.masthead h1 { font-size: clamp(2rem, 3.4vw, 3rem); font-style: italic; font-weight: 400; line-height: 1.05; color: var(--linen) }
+.masthead p { margin-top: 0.75rem; color: var(--chalk) }
+
+.bench {
+  grid-area: bench;
+  display: flex;
+  flex-direction: column;
+  gap: 0.75rem;
+  padding: 1.5rem 2rem;
+  background: radial-gradient(ellipse at 50% 45%, #45295a, #271634 75%);
+}
+
+.stage { position: relative; flex: 1; min-height: 18rem }
+
+@media (max-width: 56rem) {
+  .workshop { grid-template: "masthead" auto "bench" auto "wardrobe" auto / minmax(0, 1fr) }
+  .masthead { padding: 0.7rem 1rem; text-align: center }
+  .masthead h1 { font-size: 1.5rem }
+  .masthead p { display: none }
+  .bench { min-height: calc(100svh - 6rem); padding: 0.75rem }
+}

@@ -1,0 +1,30 @@
+// The part of the plane that a picture shows.
+import ../rules/grid { Triangle }
+import ./plane { Point }
+
+pub data Frame { left: F64, top: F64, width: F64, height: F64 }
+
+pub fn Frame.around(points: [Point], margin: F64) -> Frame {
+  require not points.is_empty()
+
+  var low = points[0], high = points[0]
+  for point in points {
+    low = Point { x: min(low.x, point.x), y: min(low.y, point.y) }
+    high = Point { x: max(high.x, point.x), y: max(high.y, point.y) }
+  }
+
+  Frame {
+    left: low.x - margin,
+    top: low.y - margin,
+    width: high.x - low.x + 2.0 * margin,
+    height: high.y - low.y + 2.0 * margin,
+  }
+}
+
+pub fn Frame.showing(triangles: [Triangle]) -> Frame {
+  Frame.around(triangles.flat_map(plane.points), plane.side / 4.0)
+}
+
+pub fn Frame.view_box(self) -> Text {
+  [@left, @top, @width, @height].map(number => number.to_fixed(1)).join(" ")
+}
