@@ -1,8 +1,9 @@
 @import "stet/look";
 
-@palette { color: #f2b632; gray: warm }
+@palette { color: #8a4fb0 }
 
 :root {
+  --font-size: 15px;
   --font-heading: "Iowan Old Style", "Palatino Linotype", Palatino, Georgia, "Liberation Serif", serif;
   --ink: #1a0f22;
   --chalk: #c3b2cf;
@@ -13,7 +14,8 @@
   --teal: #17808c;
 }
 
-body { background: var(--ink); color: var(--linen) }
+body { background: var(--ink) }
+button.primary { background: var(--gold); color: var(--ink) }
 
 /* A diamond is colored by the way that it points. */
 .lean-left { --dye: var(--teal) }

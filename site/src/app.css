@@ -2,6 +2,8 @@
   display: grid;
   grid-template: "masthead bench" auto "wardrobe bench" 1fr / clamp(19rem, 30vw, 28rem) minmax(0, 1fr);
   min-height: 100dvh;
+  background: var(--ink);
+  color: var(--linen);
 }
 
 .masthead { grid-area: masthead; padding: 2rem 2rem 0 }
@@ -17,6 +19,7 @@
   background: radial-gradient(ellipse at 50% 45%, #45295a, #271634 75%);
 }
 
+.bench h2 { font: 400 1.75rem var(--font-heading) }
 .stage { position: relative; flex: 1; min-height: 18rem }
 
 @media (max-width: 56rem) {

@@ -1,6 +1,7 @@
-import ./rules/pieces { Piece }
+import ./game
 import ./views/board { Board }
 import ./views/cloth { Textures }
+import ./views/verdict { Verdict }
 
 view Page() {
   <div class="workshop dark">
@@ -10,8 +11,9 @@ view Page() {
       <p>"Ten ragged panels, three ways to lay a diamond, and not one triangle to spare."</p>
     </header>
     <main class="bench">
-      <header><h2>{Piece.left_cuff.title}</h2></header>
-      <div class="stage"><Board cut={Piece.left_cuff.cut()}/></div>
+      <header><h2>{game.piece.title}</h2></header>
+      <div class="stage"><Board/></div>
+      <Verdict/>
     </main>
   </div>
 }

@@ -1,4 +1,5 @@
 import test_tabs { css, open_tab }
+import ./player { click, point, sewn, verdict }
 
 with test_tabs
 
@@ -7,4 +8,35 @@ test "the page opens on the bare left cuff" {
   expect tab.texts(css("main h2")) == ["Left cuff"]
   expect tab.count(css("#board .linen")) == 44 and tab.count(css("#board .linen.up")) == 22
   expect tab.count(css("#board .patch")) == 1 and tab.count(css("#board .pearl-button")) == 1
+}
+
+test "pointing shows a diamond, a click sews it there, and another unpicks it" {
+  tab = open_tab("/")
+  expect verdict(tab)[0] == "Can be finished, with 22 diamonds to go"
+  point(tab, 12.5, 7.4)
+  place = "translate(150.0,433.0) rotate(-60)"
+  expect tab.attribute(css(".ghost-diamond"), "transform") == place and sewn(tab) == [0, 0, 0]
+
+  click(tab, 12.5, 7.4)
+  expect sewn(tab) == [1, 0, 0]
+    and tab.attribute(css("#board g:has(> .silk)"), "transform") == place
+  expect verdict(tab)[0] == "Can be finished, with 21 diamonds to go"
+
+  click(tab, 12.7, 8.0)
+  expect sewn(tab) == [0, 0, 0]
+}
+
+test "a click on a patch, on a button or off the cloth does nothing" {
+  tab = open_tab("/")
+  for (row, column) in [(14.5, 8.4), (16.1, 12.0), (12.5, 14.0)] { click(tab, row, column) }
+  expect sewn(tab) == [0, 0, 0] and tab.count(css("#board .patch")) == 1
+}
+
+test "a dead end is announced at once, and goes when it's unpicked" {
+  tab = open_tab("/")
+  click(tab, 12.9, 8.0)
+  expect sewn(tab) == [0, 1, 0]
+  expect verdict(tab) == ["Dead end", "One downward triangle has no free neighbor to pair with."]
+  click(tab, 12.9, 8.0)
+  expect verdict(tab)[0] == "Can be finished, with 22 diamonds to go"
 }

@@ -28,3 +28,12 @@ pub fn Frame.showing(triangles: [Triangle]) -> Frame {
 pub fn Frame.view_box(self) -> Text {
   [@left, @top, @width, @height].map(number => number.to_fixed(1)).join(" ")
 }
+
+// The point that shows at a pixel of an element, in which the frame is centered and made to fit.
+pub fn Frame.point_at(self, pixel: Point, width: F64, height: F64) -> Point {
+  units_a_pixel = max(@width / width, @height / height)
+  Point {
+    x: @left + @width / 2.0 + (pixel.x - width / 2.0) * units_a_pixel,
+    y: @top + @height / 2.0 + (pixel.y - height / 2.0) * units_a_pixel,
+  }
+}

@@ -44,6 +44,14 @@ pub fn center(triangle: Triangle) -> Point {
 
 pub fn middle(diamond: Diamond) -> Point { center(diamond.up).toward(center(diamond.down), 0.5) }
 
+// Returns none for a point that's off the grid.
+pub fn triangle_at(point: Point) -> Triangle? {
+  row = try (point.y / row_height).floor().to_int()
+  column = try (point.x / (side / 2.0)).floor().to_int()
+  candidates = [try Triangle.at(row, column), try Triangle.at(row, column + 1)]
+  candidates.min_by(triangle => center(triangle).distance_to(point))
+}
+
 // An SVG path that fills the triangles.
 pub fn area(triangles: [Triangle]) -> Text {
   triangles.map(triangle => "M{polygon(points(triangle))}Z").join("")

@@ -13,3 +13,12 @@ test "a diamond's middle is on the side that its halves share" {
 test "an outline leaves out the sides inside it" {
   expect outline([at(0, 2), at(1, 2)]).bytes.count(byte => byte == 'M') == 4
 }
+
+test "a point is found in its triangle, even close to a corner" {
+  triangle = at(3, each(5, 6))
+  for corner in points(triangle) {
+    expect triangle_at(corner.toward(center(triangle), 0.02)) == triangle
+  }
+
+  expect triangle_at(Point { x: 50.0, y: -1.0 }) is none
+}

@@ -1,12 +1,55 @@
-// The panel that's being sewn.
-import ../rules/cut { Cut }
+// The panel that's being sewn, and the gestures that sew it.
+import ../game
+import ../shapes/aim { Aim }
 import ../shapes/frame { Frame }
-import ./cloth { Cloth }
+import ../shapes/plane { Point }
+import ./cloth { Cloth, Ghost, Silk }
 
-pub view Board(cut: Cut) {
-  live frame = Frame.showing(cut.extent())
+pub view Board() {
+  var aim: Aim? = none
+  var pressed: Aim? = none
 
-  <svg id="board" viewBox={@frame.view_box()} role="img" aria-label="The panel">
-    <Cloth cut={cut}/>
+  live frame = Frame.showing(game.cut.extent())
+  live to_sew = @aim?.diamond(game.panel)
+  live to_unpick = if @aim is some(aim) { game.panel.diamond_on(aim.triangle) } else { none }
+
+  fn point_of(event: PointerEvent) -> Point {
+    @frame.point_at(Point { x: event.x, y: event.y }, event.width, event.height)
+  }
+
+  fn sew_or_unpick() {
+    if @to_unpick is some(diamond) {
+      game.unpick(diamond)
+    } else if @to_sew is some(diamond) {
+      game.sew(diamond)
+    }
+  }
+
+  fn press(event: PointerEvent) {
+    if event.button != 0 { return }
+    @aim = Aim.at(point_of(event))
+    @pressed = @aim
+  }
+
+  fn release() {
+    if @pressed.take()?.triangle == @aim?.triangle { sew_or_unpick() }
+  }
+
+  <svg
+    id="board"
+    viewBox={@frame.view_box()}
+    role="application"
+    aria-label="The panel"
+    class.can-press={@to_sew is not none or @to_unpick is not none}
+    on.pointerdown={press(event)}
+    on.pointermove={@aim = Aim.at(point_of(event))}
+    on.pointerup={release()}
+    on.pointercancel={@pressed = none}
+    on.pointerleave={@aim = none}
+  >
+    <Cloth cut={game.cut}/>
+    for diamond in game.panel.diamonds key diamond { <Silk diamond={diamond}/> }
+    if @to_sew is some(diamond) { <Ghost diamond={diamond}/> }
+    if @to_unpick is some(diamond) { <Ghost diamond={diamond} is_sewn={true}/> }
   </svg>
 }

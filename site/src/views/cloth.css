@@ -9,6 +9,9 @@
 .stitches { fill: none; stroke: #fff8e6; stroke-opacity: 0.7; stroke-width: 0.9; stroke-dasharray: 4 4; stroke-dashoffset: 2; stroke-linecap: round }
 .whipstitch { fill: none; stroke: var(--linen); stroke-width: 5; stroke-dasharray: 1.1 8.9; stroke-dashoffset: 5.5 }
 
+.ghost-diamond { fill: var(--dye); fill-opacity: 0.45; stroke: var(--ink); stroke-width: 1.2; stroke-dasharray: 3 2; stroke-linejoin: round }
+.ghost-diamond.sewn { fill: #fff; fill-opacity: 0.12; stroke: #fff; stroke-dasharray: none }
+
 .felt { fill: #4a2a5c; stroke: var(--ink); stroke-linejoin: round }
 .shade { fill: var(--ink); opacity: 0.7 }
 .rim { fill: none; stroke: #8f7a94; stroke-opacity: 0.5; stroke-width: 1.5 }

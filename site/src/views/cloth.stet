@@ -48,6 +48,16 @@ pub view Silk(diamond: Diamond) {
   </g>
 }
 
+// Marks the diamond that a press would sew, or the one that it would unpick.
+pub view Ghost(diamond: Diamond, is_sewn: Bool = false) {
+  <polygon
+    class="ghost-diamond lean-{diamond.lean().name}"
+    class.sewn={is_sewn}
+    points={diamond_shape}
+    transform={placement(diamond)}
+  />
+}
+
 view Patch(diamond: Diamond) {
   <g class="patch lean-{diamond.lean().name}" transform={placement(diamond)}>
     <polygon class="dye" points={diamond_shape}/>

@@ -1,0 +1,20 @@
+// What the page tests do to the board, and read back from it.
+import test_tabs { BrowserTab, css }
+
+// Row 12.5 is halfway down row 12, and column 7.5 is on the side between columns 7 and 8.
+pub fn point(tab: BrowserTab, row: F64, column: F64) {
+  tab.point_at(css("#board"), column * 20.0, row * 34.641)
+}
+
+pub fn click(tab: BrowserTab, row: F64, column: F64) {
+  point(tab, row, column)
+  tab.pointer_down()
+  tab.pointer_up()
+}
+
+// How many diamonds lean left, stand upright and lean right.
+pub fn sewn(tab: BrowserTab) -> List<Int> {
+  ["left", "upright", "right"].map(lean => tab.count(css("#board .silk.lean-{lean}")))
+}
+
+pub fn verdict(tab: BrowserTab) -> List<Text> { tab.texts(css(".verdict h3, .verdict p")) }

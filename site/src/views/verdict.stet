@@ -1,0 +1,44 @@
+// Says whether the panel can still be finished.
+import ../game
+import ../rules/pocket { Pocket }
+
+pub view Verdict() {
+  <section class="verdict" class.dead-end={game.outlook is :dead_end(_)}>
+    <div role="status">
+      match game.outlook {
+        :dead_end(pocket) => <Words title="Dead end" detail={shortage(pocket)}/>
+        :open(rest) if rest.is_empty() => <Words
+          title="Finished!"
+          detail="Every triangle is covered."
+        />
+        :open(rest) => <Words
+          title="Can be finished, with {rest.size.with_noun("diamond", "diamonds")} to go"
+          detail={advice()}
+        />
+      }
+    </div>
+  </section>
+}
+
+view Words(title: Str, detail: Str) {
+  <h3>{title}</h3>
+  <p>{detail}</p>
+}
+
+fn advice() -> Text {
+  if game.panel.diamonds.is_empty() {
+    return "Press where two triangles meet to sew a diamond over them. Cover all the cloth."
+  }
+
+  "Every free triangle can still find a partner. Press a diamond to unpick it."
+}
+
+fn shortage(pocket: Pocket) -> Text {
+  way = if pocket.triangles.key_at(0).is_up() { "upward" } else { "downward" }
+  if pocket.neighbors.is_empty() {
+    return "One {way} triangle has no free neighbor to pair with."
+  }
+
+  neighbors = pocket.neighbors.size.with_noun("free neighbor", "free neighbors")
+  "{pocket.triangles.size} {way} triangles have only {neighbors} between them."
+}
