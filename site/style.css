@@ -12,6 +12,7 @@
   --gold: #f2b632;
   --crimson: #d23a4a;
   --teal: #17808c;
+  --violet: #a62fe0;
 }
 
 body { background: var(--ink) }

@@ -40,3 +40,35 @@ test "a dead end is announced at once, and goes when it's unpicked" {
   click(tab, 12.9, 8.0)
   expect verdict(tab)[0] == "Can be finished, with 22 diamonds to go"
 }
+
+test "the trouble spot is shaded on request, with exactly the triangles that are short" {
+  tab = open_tab("/")
+  click(tab, 17.5, 11.4)
+  click(tab, 17.5, 13.4)
+  expect verdict(tab) == ["Dead end", "2 downward triangles must share only 1 free neighbor."]
+  expect tab.count(css(".trouble")) == 0
+  tab.click("Show the trouble spot")
+  expect verdict(tab)[1] == "2 purple triangles must share only 1 free neighbor, shown in white."
+  expect tab.texts(css(".pocket text")) == ["1", "2"] and tab.texts(css(".neighbors text")) == ["1"]
+
+  // These are the three triangles of the bottom row.
+  expect tab.attribute(css(".pocket polygon:first-of-type"), "points")
+    == "220.0,658.2 200.0,623.5 240.0,623.5"
+  expect tab.attribute(css(".neighbors polygon"), "points") == "240.0,623.5 260.0,658.2 220.0,658.2"
+  expect tab.attribute(css(".pocket polygon:last-of-type"), "points")
+    == "260.0,658.2 240.0,623.5 280.0,623.5"
+
+  tab.click("Hide the trouble spot")
+  expect tab.count(css(".trouble")) == 0
+}
+
+test "the next dead end isn't shaded until that's asked for too" {
+  tab = open_tab("/")
+  click(tab, 12.9, 8.0)
+  tab.click("Show the trouble spot")
+  expect tab.count(css(".pocket polygon")) == 1 and tab.count(css(".neighbors polygon")) == 0
+  click(tab, 12.9, 8.0)
+  expect tab.count(css(".trouble")) == 0
+  click(tab, 12.9, 8.0)
+  expect verdict(tab)[0] == "Dead end" and tab.count(css(".trouble")) == 0
+}

@@ -4,6 +4,7 @@ import ../shapes/aim { Aim }
 import ../shapes/frame { Frame }
 import ../shapes/plane { Point }
 import ./cloth { Cloth, Ghost, Silk }
+import ./trouble { TroubleSpot }
 
 pub view Board() {
   var aim: Aim? = none
@@ -49,6 +50,7 @@ pub view Board() {
   >
     <Cloth cut={game.cut}/>
     for diamond in game.panel.diamonds key diamond { <Silk diamond={diamond}/> }
+    if game.shaded_pocket is some(pocket) { <TroubleSpot cut={game.cut} pocket={pocket}/> }
     if @to_sew is some(diamond) { <Ghost diamond={diamond}/> }
     if @to_unpick is some(diamond) { <Ghost diamond={diamond} is_sewn={true}/> }
   </svg>

@@ -16,7 +16,7 @@
 .dead-end { --tone: #ffa39e; background: #4d1424 }
 
 [role="status"] { flex: 1 }
-h3 { font: 400 1.3rem var(--font-heading); color: var(--tone) }
+h3 { margin: 0; font: 400 1.3rem var(--font-heading); color: var(--tone) }
 p { margin-top: 0.15rem; color: var(--chalk); line-height: 1.3 }
 .dead-end p { color: var(--linen) }
 

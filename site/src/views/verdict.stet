@@ -3,7 +3,7 @@ import ../game
 import ../rules/pocket { Pocket }
 
 pub view Verdict() {
-  <section class="verdict" class.dead-end={game.outlook is :dead_end(_)}>
+  <section class="verdict" class.dead-end={game.is_dead_end}>
     <div role="status">
       match game.outlook {
         :dead_end(pocket) => <Words title="Dead end" detail={shortage(pocket)}/>
@@ -17,6 +17,11 @@ pub view Verdict() {
         />
       }
     </div>
+    if game.is_dead_end {
+      <button class="primary" on.click={game.toggle_trouble()}>
+        if game.shaded_pocket is none { "Show the trouble spot" } else { "Hide the trouble spot" }
+      </button>
+    }
   </section>
 }
 
@@ -35,10 +40,16 @@ fn advice() -> Text {
 
 fn shortage(pocket: Pocket) -> Text {
   way = if pocket.triangles.key_at(0).is_up() { "upward" } else { "downward" }
+  (kind, ending) = if game.shaded_pocket is none {
+    (way, "")
+  } else {
+    ("purple", ", shown in white")
+  }
+
   if pocket.neighbors.is_empty() {
-    return "One {way} triangle has no free neighbor to pair with."
+    return "One {kind} triangle has no free neighbor to pair with."
   }
 
   neighbors = pocket.neighbors.size.with_noun("free neighbor", "free neighbors")
-  "{pocket.triangles.size} {way} triangles have only {neighbors} between them."
+  "{pocket.triangles.size} {kind} triangles must share only {neighbors}{ending}."
 }
