@@ -19,7 +19,6 @@
   background: radial-gradient(ellipse at 50% 45%, #45295a, #271634 75%);
 }
 
-.bench h2 { font: 400 1.75rem var(--font-heading) }
 .stage { position: relative; flex: 1; min-height: 18rem }
 
 @media (max-width: 56rem) {

@@ -1,6 +1,7 @@
-import ./game
+import widgets/dialog
 import ./views/board { Board }
 import ./views/cloth { Textures }
+import ./views/tools { Tools }
 import ./views/verdict { Verdict }
 
 view Page() {
@@ -11,9 +12,10 @@ view Page() {
       <p>"Ten ragged panels, three ways to lay a diamond, and not one triangle to spare."</p>
     </header>
     <main class="bench">
-      <header><h2>{game.piece.title}</h2></header>
+      <Tools/>
       <div class="stage"><Board/></div>
       <Verdict/>
     </main>
+    <dialog.ConfirmDialog/>
   </div>
 }

@@ -1,5 +1,5 @@
 import test_tabs { css, open_tab }
-import ./player { click, point, sewn, verdict }
+import ./player { click, finish_by_hints, point, sewn, tally, verdict }
 
 with test_tabs
 
@@ -71,4 +71,56 @@ test "the next dead end isn't shaded until that's asked for too" {
   expect tab.count(css(".trouble")) == 0
   click(tab, 12.9, 8.0)
   expect verdict(tab)[0] == "Dead end" and tab.count(css(".trouble")) == 0
+}
+
+test "a hint sews one diamond and says why, and hints alone finish the panel" {
+  tab = open_tab("/")
+  tab.click("Hint")
+  expect verdict(tab) == [
+    "Can be finished, with 21 diamonds to go",
+    "The hint sewed a triangle that had only one free neighbor left.",
+  ]
+  expect tab.attribute(css(".hinted"), "transform") == "translate(150.0,433.0) rotate(-60)"
+  finish_by_hints(tab)
+  expect verdict(tab)[0] == "Finished!" and tally(tab) == "0 dead ends · 22 hints"
+}
+
+test "at a dead end, a hint unpicks the mistake and not the good diamond after it" {
+  tab = open_tab("/")
+  click(tab, 12.9, 8.0)
+  click(tab, 16.5, 16.6)
+  expect sewn(tab) == [0, 1, 1] and tally(tab) == "1 dead end · 0 hints"
+  tab.click("Hint")
+  expect sewn(tab) == [0, 0, 1]
+  expect verdict(tab) == [
+    "Can be finished, with 21 diamonds to go",
+    "The hint unpicked 1 diamond that stood in the way.",
+  ]
+  expect tab.attribute(css(".unpicked"), "transform") == "translate(160.0,450.3) rotate(0)"
+
+  tab.click("Undo")
+  expect verdict(tab)[0] == "Dead end" and tab.count(css(".unpicked")) == 0
+  expect tally(tab) == "1 dead end · 1 hint"
+}
+
+test "undo and redo step through the moves, and a new move ends the redoing" {
+  tab = open_tab("/")
+  expect tab.is_disabled("Undo") and tab.is_disabled("Redo")
+  for button in ["Hint", "Hint", "Undo", "Undo"] { tab.click(button) }
+  expect sewn(tab) == [0, 0, 0] and tab.is_disabled("Undo")
+  tab.click("Redo")
+  expect sewn(tab) == [1, 0, 0]
+  tab.click("Hint")
+  expect tab.is_disabled("Redo")
+}
+
+test "starting over asks first, and then clears the diamonds and the tally" {
+  tab = open_tab("/")
+  expect tab.is_disabled("Start over")
+  for button in ["Hint", "Start over", "Cancel"] { tab.click(button) }
+  expect sewn(tab) == [1, 0, 0]
+  for button in ["Start over", "Unpick it all"] { tab.click(button) }
+  expect sewn(tab) == [0, 0, 0]
+    and tally(tab) == "0 dead ends · 0 hints"
+    and tab.is_disabled("Undo")
 }

@@ -1,36 +1,91 @@
 // The state of the game, and the moves that change it.
+import extra/undo { History }
 import ./rules/grid { Diamond }
+import ./rules/hint { Hint, take_hint }
 import ./rules/outlook { survey }
 import ./rules/panel { Panel }
 import ./rules/pieces { Piece }
+import ./rules/progress { Work }
 
 pub var piece = Piece.left_cuff
-pub var panel = Panel(Piece.left_cuff.cut().cloth)
+pub var work = Work {}
+
+// This is none once any other move has followed the hint.
+pub var latest_hint: Hint? = none
+var history = History<List<Diamond>>.new()
 var wants_trouble_shown = false
 
 pub live cut = @piece.cut()
+pub live panel = @work.panel(@piece)
 pub live outlook = survey(@panel)
 pub live is_dead_end = @outlook is :dead_end(_)
+pub live is_finished = @panel.is_finished()
+pub live can_undo = @history.can_undo()
+pub live can_redo = @history.can_redo()
 
-pub live shaded_pocket = if @wants_trouble_shown and @outlook is :dead_end(pocket) {
-  some(pocket)
-} else {
-  none
+pub live shaded_pocket = match @outlook {
+  :dead_end(pocket) if @wants_trouble_shown => some(pocket)
+  else => none
 }
 
 pub fn sew(diamond: Diamond) {
-  change(it => { _ = it.sew(diamond) })
+  var next = copy @panel
+  if not next.sew(diamond) { return }
+  was_dead_end = @is_dead_end
+  move_to(next)
+  if @is_dead_end and not was_dead_end { keep(Work { ..@work, dead_ends: @work.dead_ends + 1 }) }
 }
 
-pub fn unpick(diamond: Diamond) { change(it => it.unpick(diamond)) }
+pub fn unpick(diamond: Diamond) {
+  var next = copy @panel
+  next.unpick(diamond)
+  move_to(next)
+}
+
+pub fn ask_for_hint() {
+  var next = copy @panel
+  given = take_hint(edit next) else return
+  move_to(next)
+  keep(Work { ..@work, hints: @work.hints + 1 })
+  @latest_hint = given
+}
+
+pub fn step_back() {
+  var diamonds = copy @panel.diamonds
+  if @history.undo(edit diamonds) { lay_out(diamonds) }
+}
+
+pub fn step_forward() {
+  var diamonds = copy @panel.diamonds
+  if @history.redo(edit diamonds) { lay_out(diamonds) }
+}
+
+pub fn start_over() {
+  keep(Work {})
+  forget_moves()
+}
 
 pub fn toggle_trouble() {
   @wants_trouble_shown = @is_dead_end and not @wants_trouble_shown
 }
 
-fn change(make_move: fn(edit Panel)) {
-  make_move(edit @panel)
+fn move_to(next: Panel) {
+  @history.record(@panel.diamonds)
+  lay_out(next.diamonds)
+}
+
+fn lay_out(diamonds: [Diamond]) {
+  keep(Work { ..@work, diamonds })
+  @latest_hint = none
 
   // Each new dead end is a puzzle of its own, so it isn't shaded until the player asks.
   if not @is_dead_end { @wants_trouble_shown = false }
+}
+
+fn keep(changed: Work) { @work = changed }
+
+fn forget_moves() {
+  @history.clear()
+  @latest_hint = none
+  @wants_trouble_shown = false
 }

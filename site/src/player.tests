@@ -18,3 +18,9 @@ pub fn sewn(tab: BrowserTab) -> List<Int> {
 }
 
 pub fn verdict(tab: BrowserTab) -> List<Text> { tab.texts(css(".verdict h3, .verdict p")) }
+
+pub fn tally(tab: BrowserTab) -> Text { tab.texts(css(".tally")).join("") }
+
+pub fn finish_by_hints(tab: BrowserTab) {
+  while tab.is_enabled("Hint") { tab.click("Hint") }
+}

@@ -3,7 +3,7 @@ import ../game
 import ../shapes/aim { Aim }
 import ../shapes/frame { Frame }
 import ../shapes/plane { Point }
-import ./cloth { Cloth, Ghost, Silk }
+import ./cloth { Cloth, Ghost, HintMarks, Silk }
 import ./trouble { TroubleSpot }
 
 pub view Board() {
@@ -50,6 +50,7 @@ pub view Board() {
   >
     <Cloth cut={game.cut}/>
     for diamond in game.panel.diamonds key diamond { <Silk diamond={diamond}/> }
+    if game.latest_hint is some(hint) { <HintMarks hint={hint}/> }
     if game.shaded_pocket is some(pocket) { <TroubleSpot cut={game.cut} pocket={pocket}/> }
     if @to_sew is some(diamond) { <Ghost diamond={diamond}/> }
     if @to_unpick is some(diamond) { <Ghost diamond={diamond} is_sewn={true}/> }

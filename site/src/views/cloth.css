@@ -11,6 +11,9 @@
 
 .ghost-diamond { fill: var(--dye); fill-opacity: 0.45; stroke: var(--ink); stroke-width: 1.2; stroke-dasharray: 3 2; stroke-linejoin: round }
 .ghost-diamond.sewn { fill: #fff; fill-opacity: 0.12; stroke: #fff; stroke-dasharray: none }
+.hinted { fill: none; stroke: #fff; stroke-width: 2.5; stroke-linejoin: round; filter: drop-shadow(0 0 3px var(--ink)) }
+.unpicked { fill: none; stroke: var(--crimson); stroke-width: 2; stroke-linecap: round }
+.unpicked polygon { stroke-dasharray: 1 4 }
 
 .felt { fill: #4a2a5c; stroke: var(--ink); stroke-linejoin: round }
 .shade { fill: var(--ink); opacity: 0.7 }

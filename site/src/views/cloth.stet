@@ -1,6 +1,7 @@
 // The cloth, and everything that's sewn to it.
 import ../rules/cut { Button, Cut }
 import ../rules/grid { Diamond, Lean }
+import ../rules/hint { Hint }
 import ../shapes/plane
 
 // Every diamond is drawn upright about the origin, and then turned and moved into place.
@@ -56,6 +57,25 @@ pub view Ghost(diamond: Diamond, is_sewn: Bool = false) {
     points={diamond_shape}
     transform={placement(diamond)}
   />
+}
+
+// Rings the diamond that a hint has sewn, or the places of those that it has unpicked.
+pub view HintMarks(hint: Hint) {
+  match hint {
+    :sewed(diamond, _) => <polygon
+      class="hinted"
+      points={diamond_shape}
+      transform={placement(diamond)}
+    />
+    :unpicked(diamonds) => {
+      for diamond in diamonds key diamond {
+        <g class="unpicked" transform={placement(diamond)}>
+          <polygon points={diamond_shape}/>
+          <path d="M-6,-6 6,6M6,-6 -6,6" transform="rotate({-turn(diamond.lean())})"/>
+        </g>
+      }
+    }
+  }
 }
 
 view Patch(diamond: Diamond) {

@@ -31,11 +31,16 @@ view Words(title: Str, detail: Str) {
 }
 
 fn advice() -> Text {
-  if game.panel.diamonds.is_empty() {
-    return "Press where two triangles meet to sew a diamond over them. Cover all the cloth."
+  match game.latest_hint {
+    some(:sewed(_, true)) => "The hint sewed a triangle that had only one free neighbor left."
+    some(:sewed(_, false)) =>
+      "Every triangle had a choice of neighbors, so the hint made a safe one."
+    some(:unpicked(diamonds)) =>
+      "The hint unpicked {diamonds.size.with_noun("diamond", "diamonds")} that stood in the way."
+    none if game.panel.diamonds.is_empty() =>
+      "Cover all the cloth. Press where two triangles meet to sew a diamond over them."
+    none => "Every free triangle can still find a partner. Press a diamond to unpick it."
   }
-
-  "Every free triangle can still find a partner. Press a diamond to unpick it."
 }
 
 fn shortage(pocket: Pocket) -> Text {

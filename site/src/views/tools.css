@@ -1,0 +1,13 @@
+header { display: flex; flex-wrap: wrap; align-items: center; justify-content: space-between; gap: 0.25rem 1rem }
+h2 { margin: 0; font: 400 1.75rem var(--font-heading) }
+.tally { margin: 0; color: var(--chalk) }
+.tools { display: flex }
+button { color: var(--linen) }
+button:hover:enabled { background: #ffffff1a }
+
+@media (max-width: 40rem) {
+  hgroup { display: flex; flex: 1; flex-direction: row; align-items: baseline; justify-content: space-between }
+  h2 { font-size: 1.35rem }
+  .tools { flex-basis: 100% }
+  button { flex: 1; flex-direction: column; gap: 0.15rem; height: auto; padding: 0.4rem 0; font-size: 0.8rem }
+}

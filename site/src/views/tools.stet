@@ -1,0 +1,43 @@
+// The heading of the bench, with the panel's tally and the buttons that act on it.
+import icons { Icon }
+import widgets/dialog
+import ../game
+import ../rules/progress { Work }
+
+pub view Tools() {
+  <header>
+    <hgroup>
+      <h2>{game.piece.title}</h2>
+      <p class="tally">
+        "{game.work.dead_ends.with_noun("dead end", "dead ends")} · "
+        {game.work.hints.with_noun("hint", "hints")}
+      </p>
+    </hgroup>
+    <div class="tools">
+      <button class="ghost" disabled={not game.can_undo} on.click={game.step_back()}>
+        <Icon name={icons.undo_2}/>"Undo"
+      </button>
+      <button class="ghost" disabled={not game.can_redo} on.click={game.step_forward()}>
+        <Icon name={icons.redo_2}/>"Redo"
+      </button>
+      <button class="ghost" disabled={game.is_finished} on.click={game.ask_for_hint()}>
+        <Icon name={icons.lightbulb}/>"Hint"
+      </button>
+      <button class="ghost" disabled={game.work == Work {}} on.click={await start_over()}>
+        <Icon name={icons.scissors}/>"Start over"
+      </button>
+    </div>
+  </header>
+}
+
+fn start_over() {
+  is_sure = game.panel.diamonds.is_empty()
+    or await dialog.confirm(
+      "Start this panel over?",
+      detail: "Its diamonds are unpicked, and its dead ends and hints are forgotten.",
+      accept: "Unpick it all",
+      is_destructive: true,
+    )
+
+  if is_sure { game.start_over() }
+}
