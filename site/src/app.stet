@@ -1,8 +1,10 @@
 import widgets/dialog
+import ./game
 import ./views/board { Board }
 import ./views/cloth { Textures }
 import ./views/tools { Tools }
 import ./views/verdict { Verdict }
+import ./views/wardrobe { Wardrobe }
 
 view Page() {
   <div class="workshop dark">
@@ -11,11 +13,12 @@ view Page() {
       <h1>"The Harlequin’s Coat"</h1>
       <p>"Ten ragged panels, three ways to lay a diamond, and not one triangle to spare."</p>
     </header>
-    <main class="bench">
+    <main id="bench" class="bench">
       <Tools/>
-      <div class="stage"><Board/></div>
+      <div class="stage"><Board key={game.piece}/></div>
       <Verdict/>
     </main>
+    <Wardrobe/>
     <dialog.ConfirmDialog/>
   </div>
 }

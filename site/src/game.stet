@@ -1,20 +1,26 @@
 // The state of the game, and the moves that change it.
+import storage
 import extra/undo { History }
 import ./rules/grid { Diamond }
 import ./rules/hint { Hint, take_hint }
 import ./rules/outlook { survey }
 import ./rules/panel { Panel }
 import ./rules/pieces { Piece }
-import ./rules/progress { Work }
+import ./rules/progress { Progress, Work }
 
-pub var piece = Piece.left_cuff
-pub var work = Work {}
+// Undo would wipe out what another tab has sewn, so a change from there ends the history.
+live saved = storage.slot("harlequin-coat", Progress {}, on.outside_change: forget_moves())
+
+pub var piece: Piece = @saved.value.last_opened
 
 // This is none once any other move has followed the hint.
 pub var latest_hint: Hint? = none
 var history = History<List<Diamond>>.new()
 var wants_trouble_shown = false
 
+pub live coat = @saved.value
+pub live finished = @coat.finished()
+pub live work = @coat.work(@piece)
 pub live cut = @piece.cut()
 pub live panel = @work.panel(@piece)
 pub live outlook = survey(@panel)
@@ -26,6 +32,13 @@ pub live can_redo = @history.can_redo()
 pub live shaded_pocket = match @outlook {
   :dead_end(pocket) if @wants_trouble_shown => some(pocket)
   else => none
+}
+
+pub fn open(chosen: Piece) {
+  if chosen == @piece { return }
+  @piece = chosen
+  @saved.change(it => it.last_opened = chosen)
+  forget_moves()
 }
 
 pub fn sew(diamond: Diamond) {
@@ -82,7 +95,10 @@ fn lay_out(diamonds: [Diamond]) {
   if not @is_dead_end { @wants_trouble_shown = false }
 }
 
-fn keep(changed: Work) { @work = changed }
+fn keep(changed: Work) {
+  current = @piece
+  @saved.change(it => it.works[current] = copy changed)
+}
 
 fn forget_moves() {
   @history.clear()

@@ -1,5 +1,9 @@
 // What the page tests do to the board, and read back from it.
-import test_tabs { BrowserTab, css }
+import json
+import test_tabs { BrowserTab, css, open_tab }
+import ./rules/pieces { Piece }
+import ./rules/progress { Progress, Work }
+import ./rules/samples { solution }
 
 // Row 12.5 is halfway down row 12, and column 7.5 is on the side between columns 7 and 8.
 pub fn point(tab: BrowserTab, row: F64, column: F64) {
@@ -23,4 +27,13 @@ pub fn tally(tab: BrowserTab) -> Text { tab.texts(css(".tally")).join("") }
 
 pub fn finish_by_hints(tab: BrowserTab) {
   while tab.is_enabled("Hint") { tab.click("Hint") }
+}
+
+// Opens the page with these pieces already finished, each with no dead end and no hint.
+pub fn open_with_finished(pieces: [Piece]) -> BrowserTab {
+  tab = open_tab("/")
+  saved = Progress { works: Map.of(pieces, piece => (piece, Work { diamonds: solution(piece) })) }
+  tab.store(:local, "harlequin-coat", json.encode(saved))
+  tab.reload()
+  tab
 }

@@ -47,7 +47,7 @@ pub type Diamond { pub readonly up: Triangle, pub readonly down: Triangle }
   // Each diamond covers exactly one upward and one downward triangle, which share a side.
   claim @up.is_up() and not @down.is_up() and @up.touches(@down)
 
-Diamond is Json
+pub Diamond is Json
 
 // The diamond that covers both triangles, if there is one.
 pub fn Diamond.over(a: Triangle, b: Triangle) -> Diamond? {

@@ -1,7 +1,9 @@
 // Small panels for the tests of the rules.
 import random
 import ./grid { Diamond, Lean, Place, Triangle }
+import ./outlook { survey }
 import ./panel { Panel }
+import ./pieces { Piece }
 
 pub fn at(row: Place, column: Place) -> Triangle { Triangle { row, column } }
 
@@ -47,3 +49,8 @@ pub fn ways_to_finish(panel: Panel) -> Int {
 }
 
 expect ways_to_finish(hexagon()) == 20
+
+pub fn solution(piece: Piece) -> List<Diamond> {
+  :open(rest) = survey(Panel(piece.cut().cloth)) else panic("the piece can't be finished")
+  rest
+}

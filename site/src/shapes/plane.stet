@@ -13,6 +13,11 @@ pub fn Point.toward(self, other: Point, share: F64) -> Point {
   Point { x: @x + (other.x - @x) * share, y: @y + (other.y - @y) * share }
 }
 
+pub fn mean(spots: [Point]) -> Point {
+  count = F64(spots.size)
+  Point { x: spots.sum(spot => spot.x) / count, y: spots.sum(spot => spot.y) / count }
+}
+
 pub fn Point.svg(self) -> Text { "{@x.to_fixed(1)},{@y.to_fixed(1)}" }
 
 pub fn polygon(points: [Point]) -> Text { points.map(point => point.svg()).join(" ") }

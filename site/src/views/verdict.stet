@@ -1,6 +1,7 @@
 // Says whether the panel can still be finished.
 import ../game
 import ../rules/pocket { Pocket }
+import ../rules/progress { next_piece }
 
 pub view Verdict() {
   <section class="verdict" class.dead-end={game.is_dead_end}>
@@ -21,6 +22,8 @@ pub view Verdict() {
       <button class="primary" on.click={game.toggle_trouble()}>
         if game.shaded_pocket is none { "Show the trouble spot" } else { "Hide the trouble spot" }
       </button>
+    } else if game.is_finished and next_piece(game.piece, game.finished) is some(next) {
+      <button class="primary" on.click={game.open(next)}>"Next panel"</button>
     }
   </section>
 }

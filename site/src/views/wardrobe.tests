@@ -1,0 +1,56 @@
+import test_tabs { css, open_tab }
+import ../player { finish_by_hints, open_with_finished, sewn, tally, verdict }
+
+with test_tabs
+
+test "each panel keeps its own work, through a change of panel and a reload" {
+  tab = open_tab("/")
+  for button in ["Hint", "Waist", "Hint", "Hint"] { tab.click(button) }
+  tab.reload()
+  expect tab.texts(css("main h2")) == ["Waist"] and tally(tab) == "0 dead ends · 2 hints"
+  expect verdict(tab)[0] == "Can be finished, with 52 diamonds to go"
+  expect tab.count(css("[aria-label=Waist] .silk")) == 2 and tab.count(css(".piece .silk")) == 3
+  tab.click("Left cuff")
+  expect sewn(tab) == [1, 0, 0]
+}
+
+test "Undo doesn't reach into another panel, but outlasts a press on the same one" {
+  tab = open_tab("/")
+  for button in ["Hint", "Left cuff"] { tab.click(button) }
+  expect tab.is_enabled("Undo")
+  tab.press_in("Collar", "enter")
+  expect tab.texts(css("main h2")) == ["Collar"] and tab.is_disabled("Undo")
+}
+
+test "a panel that took hints is counted as sewn, but earns no star" {
+  tab = open_with_finished([:right_cuff])
+  expect tab.texts(css(".score")) == ["1 of 10 panels sewn · 1 star"]
+  finish_by_hints(tab)
+  expect tab.texts(css(".score")) == ["2 of 10 panels sewn · 1 star"]
+    and tab.count(css(".star")) == 1
+  expect tab.is_visible("Left cuff, sewn") and tab.is_visible("Right cuff, starred")
+  tab.click("Next panel")
+  expect tab.texts(css("main h2")) == ["Collar"]
+}
+
+test "two tabs sew by turns, and neither loses or undoes the other's work" {
+  (first, second) = (open_tab("/"), open_tab("/"))
+  first.click("Hint")
+  second.click("Hint")
+  expect sewn(first).sum() == 2 and first.is_disabled("Undo")
+  second.click("Collar")
+  second.click("Hint")
+  first.click("Hint")
+  expect sewn(first).sum() == 3 and sewn(second).sum() == 1
+  expect second.count(css(".piece .silk")) == 4
+}
+
+test "the game goes on when what's saved is nonsense, or nothing can be saved" {
+  tab = open_tab("/")
+  tab.store(:local, "harlequin-coat", "moths")
+  tab.reload()
+  tab.set_storage_full(true)
+  tab.click("Hint")
+  tab.click("Hint")
+  expect sewn(tab).sum() == 2
+}
