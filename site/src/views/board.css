@@ -1,4 +1,15 @@
-#board { position: absolute; inset: 0; width: 100%; height: 100%; user-select: none; -webkit-tap-highlight-color: transparent }
+#board {
+  position: absolute;
+  inset: 0;
+  width: 100%;
+  height: 100%;
+  touch-action: pinch-zoom;
+  user-select: none;
+  -webkit-tap-highlight-color: transparent;
+}
+
+/* The shapes come and go under the pointer, so the board alone hears it. */
+#board :global(*) { pointer-events: none }
 .can-press { cursor: pointer }
 
 @media (prefers-reduced-motion: no-preference) {

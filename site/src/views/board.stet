@@ -3,12 +3,13 @@ import ../game
 import ../shapes/aim { Aim }
 import ../shapes/frame { Frame }
 import ../shapes/plane { Point }
+import ../shapes/stroke { Stroke }
 import ./cloth { Cloth, Ghost, HintMarks, Silk }
 import ./trouble { TroubleSpot }
 
 pub view Board() {
   var aim: Aim? = none
-  var pressed: Aim? = none
+  var stroke: Stroke? = none
 
   live frame = Frame.showing(game.cut.extent())
   live to_sew = @aim?.diamond(game.panel)
@@ -29,11 +30,33 @@ pub view Board() {
   fn press(event: PointerEvent) {
     if event.button != 0 { return }
     @aim = Aim.at(point_of(event))
-    @pressed = @aim
+    @stroke = Stroke(event.id, point_of(event))
   }
 
-  fn release() {
-    if @pressed.take()?.triangle == @aim?.triangle { sew_or_unpick() }
+  fn move(event: PointerEvent) {
+    point = point_of(event)
+    if @stroke is none { @aim = Aim.at(point) }
+    var moved = @stroke else return
+    if moved.pointer != event.id { return }
+    crossed = moved.move_to(point, game.panel)
+    if not moved.is_tap { @aim = none }
+    @stroke = moved
+
+    // A stroke stops at a dead end, so that the mistake is the last thing sewn.
+    for diamond in crossed {
+      game.sew(diamond)
+      if game.is_dead_end { return cancel() }
+    }
+  }
+
+  fn release(event: PointerEvent) {
+    if @stroke?.pointer != event.id { return }
+    if @stroke.take()?.is_tap == true { sew_or_unpick() }
+  }
+
+  fn cancel() {
+    @stroke = none
+    @aim = none
   }
 
   <svg
@@ -43,10 +66,10 @@ pub view Board() {
     aria-label="The panel"
     class.can-press={@to_sew is not none or @to_unpick is not none}
     on.pointerdown={press(event)}
-    on.pointermove={@aim = Aim.at(point_of(event))}
-    on.pointerup={release()}
-    on.pointercancel={@pressed = none}
-    on.pointerleave={@aim = none}
+    on.pointermove={move(event)}
+    on.pointerup={release(event)}
+    on.pointercancel={cancel()}
+    on.pointerleave={cancel()}
   >
     <Cloth cut={game.cut}/>
     for diamond in game.panel.diamonds key diamond { <Silk diamond={diamond}/> }

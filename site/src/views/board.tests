@@ -1,0 +1,43 @@
+import test_tabs { css, open_tab }
+import ../player { click, point, sewn, tally, verdict }
+
+with test_tabs
+
+test "a drag sews a run of diamonds, and letting go doesn't unpick the last" {
+  tab = open_tab("/")
+  point(tab, 13.5, 7.0)
+  tab.pointer_down()
+  point(tab, 13.5, 10.0)
+  tab.pointer_up()
+  expect sewn(tab) == [0, 0, 2]
+  point(tab, 17.5, 9.0)
+  expect sewn(tab) == [0, 0, 2]
+}
+
+test "a drag stops at the diamond that makes a dead end" {
+  tab = open_tab("/")
+  point(tab, 12.6, 8.0)
+  tab.pointer_down()
+  point(tab, 13.4, 8.0)
+  point(tab, 13.5, 11.0)
+  tab.pointer_up()
+  expect sewn(tab) == [0, 1, 0] and tally(tab) == "1 dead end · 0 hints"
+}
+
+test "a tap sews, but a touch that's interrupted doesn't" {
+  tab = open_tab("/")
+  tab.finger_down(css("#board"), 148.0, 433.0)
+  tab.cancel_touch()
+  expect sewn(tab) == [0, 0, 0] and tab.count(css(".ghost-diamond")) == 0
+  tab.finger_down(css("#board"), 148.0, 433.0)
+  tab.finger_up()
+  expect sewn(tab) == [1, 0, 0] and tab.count(css(".ghost-diamond")) == 0
+}
+
+test "two fingers don't sew the cloth between them" {
+  tab = open_tab("/")
+  tab.finger_down(css("#board"), 160.0, 606.0)
+  tab.finger_down(css("#board"), 320.0, 606.0, finger: 2)
+  tab.finger_move(css("#board"), 161.0, 606.0)
+  expect sewn(tab) == [0, 0, 0]
+}
