@@ -21,3 +21,18 @@ pub fn Aim.at(point: Point) -> Aim? {
 pub fn Aim.diamond(self, panel: Panel) -> Diamond? {
   @choices.first_where(diamond => panel.fits(diamond))
 }
+
+// Passes over the diamond that a press would sew, in favor of the next that fits.
+pub fn Aim.turned(self, panel: Panel) -> Aim {
+  passed = @choices.find_where(diamond => panel.fits(diamond)) else return self
+  Aim { ..self, choices: @choices[passed + 1..] + @choices[..passed + 1] }
+}
+
+// Aims at the next triangle of cloth in that direction, hopping over buttons, patches and gaps.
+pub fn Aim.moved(self, rows: Int, columns: Int, panel: Panel) -> Aim {
+  var next = @triangle
+  loop {
+    next = Triangle.at(next.row + rows, next.column + columns) else return self
+    if panel.cloth.has(next) { return Aim.on(next) }
+  }
+}

@@ -10,7 +10,9 @@
 
 /* The shapes come and go under the pointer, so the board alone hears it. */
 #board :global(*) { pointer-events: none }
+#board:focus:not(:focus-visible) { outline: none }
 .can-press { cursor: pointer }
+.cursor { fill: none; stroke: var(--violet); stroke-width: 3; stroke-linejoin: round }
 
 @media (prefers-reduced-motion: no-preference) {
   #board :global(.silk) { animation: settle 0.22s ease-out }

@@ -10,6 +10,7 @@ import ./trouble { TroubleSpot }
 pub view Board() {
   var aim: Aim? = none
   var stroke: Stroke? = none
+  var is_using_keys = false
 
   live frame = Frame.showing(game.cut.extent())
   live to_sew = @aim?.diamond(game.panel)
@@ -35,6 +36,7 @@ pub view Board() {
 
   fn move(event: PointerEvent) {
     point = point_of(event)
+    @is_using_keys = false
     if @stroke is none { @aim = Aim.at(point) }
     var moved = @stroke else return
     if moved.pointer != event.id { return }
@@ -59,12 +61,37 @@ pub view Board() {
     @aim = none
   }
 
+  fn step(rows: Int, columns: Int) {
+    @aim = match @aim {
+      some(from) if game.panel.cloth.has(from.triangle) => from.moved(rows, columns, game.panel)
+      else => Aim.on(game.panel.cloth.key_at(0))
+    }
+  }
+
+  fn press_key(event: KeyEvent) {
+    if event.ctrl or event.meta or event.alt { return }
+    match event.key {
+      "ArrowLeft" => step(0, -1)
+      "ArrowRight" => step(0, 1)
+      "ArrowUp" => step(-1, 0)
+      "ArrowDown" => step(1, 0)
+      "r" | "R" => @aim = @aim?.turned(game.panel)
+      "Enter" | " " => if not event.repeat { sew_or_unpick() }
+      else => return
+    }
+
+    @is_using_keys = true
+    event.prevent_default()
+  }
+
   <svg
     id="board"
     viewBox={@frame.view_box()}
     role="application"
-    aria-label="The panel"
+    aria-label="The panel. Arrow keys move, R turns the diamond, and Enter sews or unpicks."
+    tabindex="0"
     class.can-press={@to_sew is not none or @to_unpick is not none}
+    on.keydown={press_key(event)}
     on.pointerdown={press(event)}
     on.pointermove={move(event)}
     on.pointerup={release(event)}
@@ -77,5 +104,21 @@ pub view Board() {
     if game.shaded_pocket is some(pocket) { <TroubleSpot cut={game.cut} pocket={pocket}/> }
     if @to_sew is some(diamond) { <Ghost diamond={diamond}/> }
     if @to_unpick is some(diamond) { <Ghost diamond={diamond} is_sewn={true}/> }
+    if @is_using_keys and @aim is some(aim) {
+      <polygon class="cursor" points={plane.polygon(plane.points(aim.triangle))}/>
+    }
   </svg>
+  <p class="sr-only" aria-live="polite">
+    if @is_using_keys and @aim is some(aim) { {describe(aim)} }
+  </p>
+}
+
+fn describe(aim: Aim) -> Text {
+  place = "Row {aim.triangle.row}, column {aim.triangle.column}"
+  if game.panel.diamond_on(aim.triangle) is some(sewn) {
+    return "{place}: {sewn.lean().name} diamond sewn"
+  }
+
+  wanted = aim.diamond(game.panel) else return "{place}: no diamond fits"
+  "{place}: {wanted.lean().name} diamond fits"
 }

@@ -41,3 +41,15 @@ test "two fingers don't sew the cloth between them" {
   tab.finger_move(css("#board"), 161.0, 606.0)
   expect sewn(tab) == [0, 0, 0]
 }
+
+test "the keyboard moves, turns, sews and unpicks" {
+  tab = open_tab("/")
+  tab.focus(css("#board"))
+  for key in ["right", "enter", "right", "down"] { tab.press(key) }
+  expect tab.texts(css(".stage .sr-only")) == ["Row 13, column 8: left diamond fits"]
+  for key in ["r", "space"] { tab.press(key) }
+  expect sewn(tab) == [1, 0, 1]
+  expect tab.attribute(css(".cursor"), "points") == "160.0,485.0 140.0,450.3 180.0,450.3"
+  for key in ["up", "up", "enter"] { tab.press(key) }
+  expect sewn(tab) == [0, 0, 1]
+}
