@@ -38,13 +38,13 @@ fn Cut.add_patch(edit self, half: Triangle, lean: Lean) {
   if not @patches.has(patch) { @patches.push(patch) }
 }
 
-// The three diamonds that would fill the button's place.
+// The three diamonds that would fill the button's place, laid so that they look like a cube.
 pub fn Button.diamonds(self) -> List<Diamond> {
   (row, column) = (Int(@below.row), Int(@below.column))
   [
-    diamond_at(row, column, :right),
-    diamond_at(row - 1, column + 1, :left),
-    diamond_at(row - 1, column - 1, :upright),
+    diamond_at(row, column, :left),
+    diamond_at(row - 1, column + 1, :upright),
+    diamond_at(row - 1, column - 1, :right),
   ]
 }
 
