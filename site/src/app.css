@@ -16,10 +16,9 @@
   flex-direction: column;
   gap: 0.75rem;
   padding: 1.5rem 2rem;
+  overflow: clip;
   background: radial-gradient(ellipse at 50% 45%, #45295a, #271634 75%);
 }
-
-.stage { position: relative; flex: 1; min-height: 18rem }
 
 @media (max-width: 56rem) {
   .workshop { grid-template: "masthead" auto "bench" auto "wardrobe" auto / minmax(0, 1fr) }

@@ -2,6 +2,7 @@ import widgets/dialog
 import ./game
 import ./views/board { Board }
 import ./views/cloth { Textures }
+import ./views/stage { Stage }
 import ./views/tools { Tools }
 import ./views/verdict { Verdict }
 import ./views/wardrobe { Wardrobe }
@@ -15,7 +16,7 @@ view Page() {
     </header>
     <main id="bench" class="bench">
       <Tools/>
-      <div class="stage"><Board key={game.piece}/></div>
+      <Stage key={game.piece} covering={game.covering} is_tilted={game.is_tilted}><Board/></Stage>
       <Verdict/>
     </main>
     <Wardrobe/>

@@ -1,6 +1,7 @@
 // The state of the game, and the moves that change it.
 import storage
 import extra/undo { History }
+import ./cubes/landscape
 import ./rules/grid { Diamond }
 import ./rules/hint { Hint, take_hint }
 import ./rules/outlook { survey }
@@ -17,6 +18,7 @@ pub var piece: Piece = @saved.value.last_opened
 pub var latest_hint: Hint? = none
 var history = History<List<Diamond>>.new()
 var wants_trouble_shown = false
+var wants_flat = false
 
 pub live coat = @saved.value
 pub live finished = @coat.finished()
@@ -26,6 +28,14 @@ pub live panel = @work.panel(@piece)
 pub live outlook = survey(@panel)
 pub live is_dead_end = @outlook is :dead_end(_)
 pub live is_finished = @panel.is_finished()
+pub live is_tilted = @is_finished and not @wants_flat
+
+pub live covering = if @is_finished {
+  some(landscape.covering(@cut, @panel.diamonds))
+} else {
+  none
+}
+
 pub live can_undo = @history.can_undo()
 pub live can_redo = @history.can_redo()
 
@@ -82,6 +92,8 @@ pub fn toggle_trouble() {
   @wants_trouble_shown = @is_dead_end and not @wants_trouble_shown
 }
 
+pub fn toggle_tilt() { @wants_flat = not @wants_flat }
+
 fn move_to(next: Panel) {
   @history.record(@panel.diamonds)
   lay_out(next.diamonds)
@@ -90,6 +102,7 @@ fn move_to(next: Panel) {
 fn lay_out(diamonds: [Diamond]) {
   keep(Work { ..@work, diamonds })
   @latest_hint = none
+  @wants_flat = false
 
   // Each new dead end is a puzzle of its own, so it isn't shaded until the player asks.
   if not @is_dead_end { @wants_trouble_shown = false }
@@ -102,6 +115,7 @@ fn keep(changed: Work) {
 
 fn forget_moves() {
   @history.clear()
+  @wants_flat = false
   @latest_hint = none
   @wants_trouble_shown = false
 }

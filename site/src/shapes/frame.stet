@@ -2,9 +2,11 @@
 import ../rules/grid { Triangle }
 import ./plane { Point }
 
+const margin = plane.side / 4.0
+
 pub data Frame { left: F64, top: F64, width: F64, height: F64 }
 
-pub fn Frame.around(points: [Point], margin: F64) -> Frame {
+pub fn Frame.around(points: [Point]) -> Frame {
   require not points.is_empty()
 
   var low = points[0], high = points[0]
@@ -22,7 +24,16 @@ pub fn Frame.around(points: [Point], margin: F64) -> Frame {
 }
 
 pub fn Frame.showing(triangles: [Triangle]) -> Frame {
-  Frame.around(triangles.flat_map(plane.points), plane.side / 4.0)
+  Frame.around(triangles.flat_map(plane.points))
+}
+
+pub fn Frame.toward(self, other: Frame, share: F64) -> Frame {
+  Frame {
+    left: @left + (other.left - @left) * share,
+    top: @top + (other.top - @top) * share,
+    width: @width + (other.width - @width) * share,
+    height: @height + (other.height - @height) * share,
+  }
 }
 
 pub fn Frame.view_box(self) -> Text {

@@ -10,7 +10,7 @@ pub view Verdict() {
         :dead_end(pocket) => <Words title="Dead end" detail={shortage(pocket)}/>
         :open(rest) if rest.is_empty() => <Words
           title="Finished!"
-          detail="Every triangle is covered."
+          detail="You were stacking cubes all along. While they’re tilted, drag to look round them."
         />
         :open(rest) => <Words
           title="Can be finished, with {rest.size.with_noun("diamond", "diamonds")} to go"
@@ -22,8 +22,13 @@ pub view Verdict() {
       <button class="primary" on.click={game.toggle_trouble()}>
         if game.shaded_pocket is none { "Show the trouble spot" } else { "Hide the trouble spot" }
       </button>
-    } else if game.is_finished and next_piece(game.piece, game.finished) is some(next) {
-      <button class="primary" on.click={game.open(next)}>"Next panel"</button>
+    } else if game.is_finished {
+      <button on.click={game.toggle_tilt()}>
+        if game.is_tilted { "Lay it flat" } else { "Tilt it" }
+      </button>
+      if next_piece(game.piece, game.finished) is some(next) {
+        <button class="primary" on.click={game.open(next)}>"Next panel"</button>
+      }
     }
   </section>
 }

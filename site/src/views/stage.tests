@@ -1,0 +1,50 @@
+import test_tabs { BrowserTab, css, open_tab, wait }
+import ../player { finish_by_hints, open_with_finished, sewn }
+
+with test_tabs
+
+fn faces(tab: BrowserTab) -> List<Int> {
+  ["left", "upright", "right"].map(lean => tab.count(css("#relief .of-silk.lean-{lean}")))
+}
+
+test "a finished panel tilts into cubes with a face for each diamond, and can be laid flat" {
+  tab = open_tab("/")
+  tab.set_frame_rate(10)
+  finish_by_hints(tab)
+  wait(3s)
+  tilted = faces(tab)
+  expect tilted.sum() == 22 and tab.count(css("#board")) == 0
+  expect tab.count(css(".of-patch")) == 1 and tab.count(css(".of-pearl")) == 3
+
+  tab.click("Lay it flat")
+  wait(2s)
+  expect sewn(tab) == tilted and tab.count(css("#relief")) == 0
+  tab.click("Tilt it")
+  wait(3s)
+  expect faces(tab) == tilted
+}
+
+test "leaving in the middle of the tilt brings back flat cloth at once" {
+  tab = open_tab("/")
+  tab.set_frame_rate(10)
+  finish_by_hints(tab)
+  wait(1500ms)
+  expect tab.count(css("#relief")) == 1
+  tab.click(each("Undo", "Next panel"))
+  expect tab.count(css("#relief")) == 0 and tab.count(css("#board")) == 1
+}
+
+test "with reduced motion the cubes appear at once, and keys and drags turn them" {
+  tab = open_with_finished([:collar])
+  tab.set_reduced_motion(true)
+  tab.click("Collar, starred")
+  last_face = css("#relief .face:last-of-type")
+  at_rest = tab.attribute(last_face, "transform")
+  tab.press_in(css("#relief"), "left")
+  expect tab.attribute(last_face, "transform") != at_rest
+  tab.press_in(css("#relief"), "right")
+  tab.hover(css("#relief"))
+  expect tab.attribute(last_face, "transform") == at_rest
+  tab.drag(css("#relief"), css(".verdict"))
+  expect tab.attribute(last_face, "transform") != at_rest
+}
