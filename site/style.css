@@ -16,6 +16,8 @@
 }
 
 body { background: var(--ink) }
+button:not([class]) { border-color: #6a4a80; background: #3a2349 }
+button:hover:enabled { filter: brightness(1.12) }
 button.primary { background: var(--gold); color: var(--ink) }
 
 /* A diamond is colored by the way that it points. */

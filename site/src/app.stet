@@ -2,6 +2,7 @@ import widgets/dialog
 import ./game
 import ./views/board { Board }
 import ./views/cloth { Textures }
+import ./views/finale { Finale }
 import ./views/stage { Stage }
 import ./views/tools { Tools }
 import ./views/verdict { Verdict }
@@ -15,9 +16,13 @@ view Page() {
       <p>"Ten ragged panels, three ways to lay a diamond, and not one triangle to spare."</p>
     </header>
     <main id="bench" class="bench">
-      <Tools/>
-      <Stage key={game.piece} covering={game.covering} is_tilted={game.is_tilted}><Board/></Stage>
-      <Verdict/>
+      if game.shows_whole_coat {
+        <Finale/>
+      } else {
+        <Tools/>
+        <Stage key={game.piece} covering={game.covering} is_tilted={game.is_tilted}><Board/></Stage>
+        <Verdict/>
+      }
     </main>
     <Wardrobe/>
     <dialog.ConfirmDialog/>

@@ -19,9 +19,11 @@ pub var latest_hint: Hint? = none
 var history = History<List<Diamond>>.new()
 var wants_trouble_shown = false
 var wants_flat = false
+var wants_whole_coat = true
 
 pub live coat = @saved.value
 pub live finished = @coat.finished()
+pub live shows_whole_coat = @wants_whole_coat and @finished.size == Piece.all.size
 pub live work = @coat.work(@piece)
 pub live cut = @piece.cut()
 pub live panel = @work.panel(@piece)
@@ -45,6 +47,7 @@ pub live shaded_pocket = match @outlook {
 }
 
 pub fn open(chosen: Piece) {
+  @wants_whole_coat = false
   if chosen == @piece { return }
   @piece = chosen
   @saved.change(it => it.last_opened = chosen)
@@ -94,6 +97,11 @@ pub fn toggle_trouble() {
 
 pub fn toggle_tilt() { @wants_flat = not @wants_flat }
 
+pub fn show_whole_coat() {
+  @wants_whole_coat = true
+  @wants_flat = false
+}
+
 fn move_to(next: Panel) {
   @history.record(@panel.diamonds)
   lay_out(next.diamonds)
@@ -103,6 +111,7 @@ fn lay_out(diamonds: [Diamond]) {
   keep(Work { ..@work, diamonds })
   @latest_hint = none
   @wants_flat = false
+  @wants_whole_coat = @finished.size == Piece.all.size
 
   // Each new dead end is a puzzle of its own, so it isn't shaded until the player asks.
   if not @is_dead_end { @wants_trouble_shown = false }

@@ -26,7 +26,7 @@ pub fn verdict(tab: BrowserTab) -> List<Text> { tab.texts(css(".verdict h3, .ver
 pub fn tally(tab: BrowserTab) -> Text { tab.texts(css(".tally")).join("") }
 
 pub fn finish_by_hints(tab: BrowserTab) {
-  while tab.is_enabled("Hint") { tab.click("Hint") }
+  while tab.is_visible("Hint") and tab.is_enabled("Hint") { tab.click("Hint") }
 }
 
 // Opens the page with these pieces already finished, each with no dead end and no hint.

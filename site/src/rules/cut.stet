@@ -33,6 +33,14 @@ pub fn Cut.from_chart(top: Int, left: Int, chart: Str) -> Cut {
   cut
 }
 
+pub fn Cut.joined(parts: [Cut]) -> Cut {
+  Cut {
+    cloth: Set.of(parts.flat_map(part => part.cloth.keys())),
+    patches: parts.flat_map(part => part.patches),
+    buttons: parts.flat_map(part => part.buttons),
+  }
+}
+
 fn Cut.add_patch(edit self, half: Triangle, lean: Lean) {
   patch = Diamond.leaning(half, lean) else off_the_grid()
   if not @patches.has(patch) { @patches.push(patch) }

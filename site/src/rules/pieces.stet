@@ -33,6 +33,8 @@ pub fn Piece.cut(self) -> Cut {
   }
 }
 
+pub const whole_coat = Cut.joined(Piece.all.map(piece => piece.cut()))
+
 const left_cuff = Cut.from_chart(12, 5, """
     v^
     ^v^v^

@@ -26,6 +26,15 @@ pub fn Progress.finished(self) -> List<Piece> {
   Piece.all.filter(piece => @work(piece).panel(piece).is_finished())
 }
 
+// The work on all the pieces, added together.
+pub fn Progress.total(self) -> Work {
+  Work {
+    diamonds: Piece.all.flat_map(piece => @work(piece).panel(piece).diamonds),
+    dead_ends: @works.values().sum(work => work.dead_ends),
+    hints: @works.values().sum(work => work.hints),
+  }
+}
+
 // The first unfinished piece after this one, going round to the start if need be.
 pub fn next_piece(current: Piece, finished: [Piece]) -> Piece? {
   waiting = Piece.all.filter(piece => not finished.has(piece))

@@ -4,15 +4,18 @@ import widgets/dialog
 import ../game
 import ../rules/progress { Work }
 
+pub view Heading(title: Str, work: Work) {
+  <hgroup>
+    <h2>{title}</h2>
+    <p class="tally">
+      "{work.dead_ends.with_noun("dead end", "dead ends")} · {work.hints.with_noun("hint", "hints")}"
+    </p>
+  </hgroup>
+}
+
 pub view Tools() {
   <header>
-    <hgroup>
-      <h2>{game.piece.title}</h2>
-      <p class="tally">
-        "{game.work.dead_ends.with_noun("dead end", "dead ends")} · "
-        {game.work.hints.with_noun("hint", "hints")}
-      </p>
-    </hgroup>
+    <Heading title={game.piece.title} work={game.work}/>
     <div class="tools">
       <button class="ghost" disabled={not game.can_undo} on.click={game.step_back()}>
         <Icon name={icons.undo_2}/>"Undo"

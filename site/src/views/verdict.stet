@@ -2,40 +2,51 @@
 import ../game
 import ../rules/pocket { Pocket }
 import ../rules/progress { next_piece }
+import ./banner { Banner }
 
 pub view Verdict() {
-  <section class="verdict" class.dead-end={game.is_dead_end}>
-    <div role="status">
-      match game.outlook {
-        :dead_end(pocket) => <Words title="Dead end" detail={shortage(pocket)}/>
-        :open(rest) if rest.is_empty() => <Words
-          title="Finished!"
-          detail="You were stacking cubes all along. While they’re tilted, drag to look round them."
-        />
-        :open(rest) => <Words
-          title="Can be finished, with {rest.size.with_noun("diamond", "diamonds")} to go"
-          detail={advice()}
-        />
-      }
-    </div>
+  <Banner title={title()} detail={detail()} is_alarm={game.is_dead_end}>
     if game.is_dead_end {
       <button class="primary" on.click={game.toggle_trouble()}>
         if game.shaded_pocket is none { "Show the trouble spot" } else { "Hide the trouble spot" }
       </button>
     } else if game.is_finished {
-      <button on.click={game.toggle_tilt()}>
-        if game.is_tilted { "Lay it flat" } else { "Tilt it" }
-      </button>
+      <TiltButton/>
       if next_piece(game.piece, game.finished) is some(next) {
         <button class="primary" on.click={game.open(next)}>"Next panel"</button>
+      } else {
+        <button class="primary" on.click={game.show_whole_coat()}>"See the whole coat"</button>
       }
     }
-  </section>
+  </Banner>
 }
 
-view Words(title: Str, detail: Str) {
-  <h3>{title}</h3>
-  <p>{detail}</p>
+pub view TiltButton() {
+  <button on.click={game.toggle_tilt()}>
+    if game.is_tilted { "Lay it flat" } else { "Tilt it" }
+  </button>
+}
+
+fn title() -> Text {
+  :open(rest) = game.outlook else return "Dead end"
+  if rest.is_empty() {
+    return if game.work.is_flawless() { "Finished, with a star!" } else { "Finished!" }
+  }
+
+  "Can be finished, with {rest.size.with_noun("diamond", "diamonds")} to go"
+}
+
+fn detail() -> Text {
+  if game.outlook is :dead_end(pocket) { return shortage(pocket) }
+  if game.is_tilted {
+    return "You were stacking cubes all along. Drag to look round them."
+  }
+
+  if game.is_finished {
+    return "Every triangle is covered. Press a diamond to unpick it."
+  }
+
+  advice()
 }
 
 fn advice() -> Text {

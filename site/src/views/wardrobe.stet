@@ -1,6 +1,6 @@
 // The whole coat as it stands, from which the player picks a piece to sew.
 import ../game
-import ../rules/pieces { Piece }
+import ../rules/pieces { Piece, whole_coat }
 import ../rules/progress { Work }
 import ../shapes/frame { Frame }
 import ../shapes/plane
@@ -9,13 +9,15 @@ import ./cloth { Silk, Trimmings }
 const star_shape = "0,-36 10,-13 34,-11 16,5 21,29 0,17 -21,29 -16,5 -34,-11 -10,-13"
 
 pub view Wardrobe() {
-  live frame = Frame.showing(Piece.all.flat_map(piece => piece.cut().extent()))
+  live frame = Frame.showing(whole_coat.extent())
   live stars = game.finished.count(piece => game.coat.work(piece).is_flawless())
 
   <nav class="wardrobe" aria-label="The coat">
     <svg viewBox={@frame.view_box()} role="group" aria-label="Panels">
       for piece in Piece.all { <CoatPiece piece={piece} work={game.coat.work(piece)}/> }
-      <path class="chosen" d={plane.outline(game.cut.extent())}/>
+      if not game.shows_whole_coat {
+        <path class="chosen" d={plane.outline(game.cut.extent())}/>
+      }
     </svg>
     <p class="score">
       "{game.finished.size} of {Piece.all.size} panels sewn · {@stars.with_noun("star", "stars")}"
@@ -47,7 +49,7 @@ view CoatPiece(piece: Piece, work: Work) {
     role="button"
     tabindex="0"
     aria-label="{piece.title}{@standing}"
-    aria-current={piece == game.piece}
+    aria-current={piece == game.piece and not game.shows_whole_coat}
     on.click={choose()}
     on.keydown.enter={choose()}
     on.keydown.space.prevent={choose()}

@@ -13,12 +13,12 @@
   transition: background 0.2s;
 }
 
-.dead-end { --tone: #ffa39e; background: #4d1424 }
+.alarm { --tone: #ffa39e; background: #4d1424 }
 
 [role="status"] { flex: 1 }
 h3 { margin: 0; font: 400 1.3rem var(--font-heading); color: var(--tone) }
 p { margin-top: 0.15rem; color: var(--chalk); line-height: 1.3 }
-.dead-end p { color: var(--linen) }
+.alarm p { color: var(--linen) }
 
 @media (max-width: 40rem) {
   .verdict { flex-wrap: wrap; align-content: center; justify-content: center; height: 8.5rem; padding: 0 0.9rem; text-align: center }

@@ -1,0 +1,33 @@
+// The whole coat, once every piece of it is sewn.
+import ../cubes/landscape
+import ../game
+import ../rules/pieces { whole_coat }
+import ../shapes/frame { Frame }
+import ./banner { Banner }
+import ./cloth { Cloth, Silk }
+import ./stage { Stage }
+import ./tools { Heading }
+import ./verdict { TiltButton }
+
+pub view Finale() {
+  live work = game.coat.total()
+
+  <Heading title="The whole coat" work={@work}/>
+  <Stage covering={landscape.covering(whole_coat, @work.diamonds)} is_tilted={game.is_tilted}>
+    <svg
+      id="whole-coat"
+      viewBox={Frame.showing(whole_coat.extent()).view_box()}
+      role="img"
+      aria-label="The finished coat"
+    >
+      <Cloth cut={whole_coat}/>
+      for diamond in @work.diamonds key diamond { <Silk diamond={diamond}/> }
+    </svg>
+  </Stage>
+  <Banner
+    title="Bravo! The coat is finished"
+    detail="You sewed {@work.diamonds.size} diamonds, and built a mountain. Pick a panel to sew it another way."
+  >
+    <TiltButton/>
+  </Banner>
+}

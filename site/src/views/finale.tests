@@ -1,0 +1,36 @@
+import test_tabs { css, open_tab, wait }
+import ../player { finish_by_hints, open_with_finished, tally, verdict }
+import ../rules/pieces { Piece }
+
+with test_tabs
+
+test "the last diamond brings out the whole coat, which then tilts" {
+  tab = open_with_finished(Piece.all[1..])
+  tab.set_frame_rate(4)
+  finish_by_hints(tab)
+  expect tab.texts(css("main h2")) == ["The whole coat"] and tally(tab) == "0 dead ends · 22 hints"
+  expect tab.texts(css(".score")) == ["10 of 10 panels sewn · 9 stars"]
+
+  // The ten charts have 1,014 triangles of cloth, 32 patches and 8 buttons.
+  expect verdict(tab)[1].starts_with("You sewed 507 diamonds")
+    and tab.count(css("#whole-coat .silk")) == 507
+  wait(4s)
+  expect tab.count(css("#whole-coat")) == 0 and tab.count(css(".of-silk")) == 507
+  expect tab.count(css(".of-patch")) == 32 and tab.count(css(".of-pearl")) == 24
+}
+
+test "a panel of the finished coat can be opened, and leads back to the whole" {
+  tab = open_with_finished(Piece.all)
+  expect tab.texts(css("main h2")) == ["The whole coat"]
+  tab.click("Left cuff, starred")
+  expect tab.texts(css("main h2")) == ["Left cuff"] and verdict(tab)[0] == "Finished, with a star!"
+  tab.click("See the whole coat")
+  expect tab.texts(css("main h2")) == ["The whole coat"]
+}
+
+test "the whole coat is put away if another tab unpicks some of it" {
+  tab = open_with_finished(Piece.all)
+  other = open_tab("/")
+  for button in ["Collar, starred", "Start over", "Unpick it all"] { other.click(button) }
+  expect tab.texts(css("main h2")) == ["Left cuff"]
+}
