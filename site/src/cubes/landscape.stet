@@ -19,15 +19,17 @@ fn Vertex.plus(self, other: Vertex) -> Vertex {
   Vertex { x: @x + other.x, y: @y + other.y, z: @z + other.z }
 }
 
-fn Vertex.minus(self, other: Vertex) -> Vertex {
+pub fn Vertex.minus(self, other: Vertex) -> Vertex {
   Vertex { x: @x - other.x, y: @y - other.y, z: @z - other.z }
 }
+
+pub fn Vertex.dot(self, other: Vertex) -> Int { @x * other.x + @y * other.y + @z * other.z }
 
 // Where the vertex appears on the flat cloth.
 fn Vertex.shadow(self) -> Corner { Corner { row: @y - @z, column: 2 * @x - @y - @z } }
 
 // The direction that a face looks in, and then those of its two edges.
-table axes(lean: Lean) -> (Vertex, Vertex, Vertex) {
+pub table axes(lean: Lean) -> (Vertex, Vertex, Vertex) {
   :left    => (Vertex { y: 1 }, Vertex { z: 1 }, Vertex { x: 1 })
   :upright => (Vertex { x: 1 }, Vertex { y: 1 }, Vertex { z: 1 })
   :right   => (Vertex { z: 1 }, Vertex { x: 1 }, Vertex { y: 1 })

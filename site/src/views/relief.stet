@@ -1,6 +1,7 @@
 // Finished cloth as a landscape of cubes, which the player can turn.
 import ../cubes/camera { Camera }
-import ../cubes/landscape { Fabric, Face }
+import ../cubes/landscape { Fabric, Face, Vertex }
+import ../cubes/sheet { Square, sheets_of }
 import ../rules/grid { Lean }
 import ../shapes/frame { Frame }
 import ../shapes/plane { Point }
@@ -17,9 +18,10 @@ pub view Relief(covering: [Face], rise: F64) {
   live ground = @faces.map(face => face.cube.z).min() else 0
   live summit = @faces.map(face => face.cube.z).max() else 0
   live eye = camera.flat.toward(@viewpoint, rise)
-  live outlines = @faces.map(face => face.vertices().map(vertex => @eye.project(vertex)))
-  live flat_frame = frame_from(camera.flat, covering)
-  live frame = @flat_frame.toward(Frame.around(@outlines.flat_map(it => it)), rise)
+  live sheets = sheets_of(@faces)
+  live vertices = vertices_of(@faces)
+  live flat_frame = frame_from(camera.flat, vertices_of(covering))
+  live frame = @flat_frame.toward(frame_from(@eye, @vertices), rise)
 
   fn turn(right: F64, down: F64) { @viewpoint = @viewpoint.turned(right, down) }
 
@@ -42,42 +44,60 @@ pub view Relief(covering: [Face], rise: F64) {
     on.keydown.up.prevent={turn(0.0, -degrees_a_key)}
     on.keydown.down.prevent={turn(0.0, degrees_a_key)}
   >
-    for index, face in @faces key index {
-      altitude = F64(face.cube.z - @ground + 1) / F64(@summit - @ground + 1)
+    for index, sheet in @sheets key index {
       <g
-        class="face of-{face.fabric.name} lean-{face.lean.name}"
-        transform={onto(@outlines[index])}
-        opacity={if face.fabric == :footing { rise } else { 1.0 }}
+        class="sheet"
+        transform={onto(sheet.anchor, @eye)}
+        opacity={if sheet.anchor.fabric == :footing { min(rise * 3.0, 1.0) } else { 1.0 }}
       >
-        <Square face={face} altitude={altitude}/>
+        <Squares squares={sheet.squares} ground={@ground} summit={@summit}/>
       </g>
     }
   </svg>
 }
 
-// The light is stronger higher up, which helps the eye to read the heights.
-view Square(face: Face, altitude: F64) {
-  (hue, saturation, lightness) = dye(face.fabric, face.lean)
+view Squares(squares: [Square], ground: Int, summit: Int) {
+  for index, square in squares key index {
+    face = square.face
+    (x, y) = (square.across * 40, square.along * 40)
+    (hue, saturation, lightness) = dye(face.fabric, face.lean)
 
-  <rect
-    width="40"
-    height="40"
-    fill="hsl({hue} {saturation}% {lightness * (0.8 + 0.32 * altitude)}%)"
-  />
-  if face.fabric == :patch { <rect width="40" height="40" fill="url(#gingham)"/> }
-  if face.fabric == :silk { <rect class="stitches" x="4" y="4" width="32" height="32"/> }
-  if face.fabric == :pearl { <path class="thread" d="M15,15 25,25M25,15 15,25"/> }
+    // The light is stronger higher up, which helps the eye to read the heights.
+    light = 0.8 + 0.32 * F64(face.cube.z - ground + 1) / F64(summit - ground + 1)
+    <rect
+      class="of-{face.fabric.name} lean-{face.lean.name}"
+      x={x}
+      y={y}
+      width="40"
+      height="40"
+      fill="hsl({hue} {saturation}% {lightness * light}%)"
+    />
+    if face.fabric == :patch {
+      <rect x={x} y={y} width="40" height="40" fill="url(#gingham)"/>
+    }
+    if face.fabric == :silk {
+      <rect class="stitches" x={x + 4} y={y + 4} width="32" height="32"/>
+    }
+    if face.fabric == :pearl {
+      <path class="thread" d="M{x + 15},{y + 15}l10,10m0,-10l-10,10"/>
+    }
+  }
 }
 
-fn frame_from(eye: Camera, faces: [Face]) -> Frame {
-  Frame.around(faces.flat_map(face => face.vertices()).map(vertex => eye.project(vertex)))
+fn vertices_of(faces: [Face]) -> List<Vertex> {
+  Set.of(faces.flat_map(face => face.vertices())).keys()
 }
 
-// The transform that lays a square, as long as a triangle's side, on a face's outline.
-fn onto(outline: [Point]) -> Text {
+fn frame_from(eye: Camera, vertices: [Vertex]) -> Frame {
+  Frame.around(vertices.map(vertex => eye.project(vertex)))
+}
+
+// The transform that lays a square, as long as a triangle's side, on the face.
+fn onto(face: Face, eye: Camera) -> Text {
+  outline = face.vertices().map(vertex => eye.project(vertex))
   (origin, first, second) = (outline[0], outline[1], outline[3])
   edges = [first.x - origin.x, first.y - origin.y, second.x - origin.x, second.y - origin.y]
-  "matrix({edges.map(length => (length / plane.side).to_fixed(3)).join(" ")} {origin.svg()})"
+  "matrix({edges.map(length => (length / plane.side).to_fixed(4)).join(" ")} {origin.svg()})"
 }
 
 // These are a hue, a saturation and a lightness.

@@ -38,7 +38,7 @@ test "with reduced motion the cubes appear at once, and keys and drags turn them
   tab = open_with_finished([:collar])
   tab.set_reduced_motion(true)
   tab.click("Collar, starred")
-  last_face = css("#relief .face:last-of-type")
+  last_face = css("#relief .sheet:last-of-type")
   at_rest = tab.attribute(last_face, "transform")
   tab.press_in(css("#relief"), "left")
   expect tab.attribute(last_face, "transform") != at_rest
