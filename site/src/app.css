@@ -1,6 +1,10 @@
 .workshop {
   display: grid;
-  grid-template: "masthead bench" auto "wardrobe bench" 1fr / clamp(19rem, 30vw, 28rem) minmax(0, 1fr);
+  grid-template:
+    "masthead bench" auto
+    "wardrobe bench" 1fr
+    "basket   bench" auto
+    / clamp(19rem, 30vw, 28rem) minmax(0, 1fr);
   min-height: 100dvh;
   background: var(--ink);
   color: var(--linen);
@@ -21,7 +25,7 @@
 }
 
 @media (max-width: 56rem) {
-  .workshop { grid-template: "masthead" auto "bench" auto "wardrobe" auto / minmax(0, 1fr) }
+  .workshop { grid-template: "masthead" auto "bench" auto "wardrobe" auto "basket" auto / minmax(0, 1fr) }
   .masthead { padding: 0.7rem 1rem; text-align: center }
   .masthead h1 { font-size: 1.5rem }
   .masthead p { display: none }

@@ -1,5 +1,6 @@
 import widgets/dialog
 import ./game
+import ./views/basket { Basket }
 import ./views/board { Board }
 import ./views/cloth { Textures }
 import ./views/finale { Finale }
@@ -25,6 +26,7 @@ view Page() {
       }
     </main>
     <Wardrobe/>
+    if not game.shows_whole_coat { <Basket/> }
     <dialog.ConfirmDialog/>
   </div>
 }

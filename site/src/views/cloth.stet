@@ -40,12 +40,21 @@ pub view Trimmings(cut: Cut) {
 }
 
 pub view Silk(diamond: Diamond) {
-  <g transform={placement(diamond)}>
-    <g class="silk lean-{diamond.lean().name}">
-      <polygon class="dye" points={diamond_shape}/>
-      <polygon points={diamond_shape} fill="url(#sheen)"/>
-      <polygon class="stitches" points={diamond_shape} transform="scale(0.8)"/>
-    </g>
+  <g transform={placement(diamond)}><UprightSilk lean={diamond.lean()}/></g>
+}
+
+// One diamond, as a picture by itself.
+pub view Swatch(lean: Lean) {
+  <svg viewBox="-36 -36 72 72" width="48" height="48" aria-hidden="true">
+    <g transform="rotate({turn(lean)})"><UprightSilk lean={lean}/></g>
+  </svg>
+}
+
+view UprightSilk(lean: Lean) {
+  <g class="silk lean-{lean.name}">
+    <polygon class="dye" points={diamond_shape}/>
+    <polygon points={diamond_shape} fill="url(#sheen)"/>
+    <polygon class="stitches" points={diamond_shape} transform="scale(0.8)"/>
   </g>
 }
 
