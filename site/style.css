@@ -16,6 +16,7 @@
 }
 
 body { background: var(--ink) }
+dialog { background: #2c193a; color: var(--linen) }
 button:not([class]) { border-color: #6a4a80; background: #3a2349 }
 button:hover:enabled { filter: brightness(1.12) }
 button.primary { background: var(--gold); color: var(--ink) }

@@ -12,7 +12,7 @@
 
 .masthead { grid-area: masthead; padding: 2rem 2rem 0 }
 .masthead h1 { font-size: clamp(2rem, 3.4vw, 3rem); font-style: italic; font-weight: 400; line-height: 1.05; color: var(--linen) }
-.masthead p { margin-top: 0.75rem; color: var(--chalk) }
+.masthead p { margin: 0.75rem 0 1rem; color: var(--chalk) }
 
 .bench {
   grid-area: bench;
@@ -26,8 +26,8 @@
 
 @media (max-width: 56rem) {
   .workshop { grid-template: "masthead" auto "bench" auto "wardrobe" auto "basket" auto / minmax(0, 1fr) }
-  .masthead { padding: 0.7rem 1rem; text-align: center }
-  .masthead h1 { font-size: 1.5rem }
-  .masthead p { display: none }
+  .masthead { display: flex; align-items: center; justify-content: space-between; padding: 0.5rem 0.75rem }
+  .masthead h1 { margin: 0; font-size: 1.5rem }
+  .masthead :is(p, span) { display: none }
   .bench { min-height: calc(100svh - 6rem); padding: 0.75rem }
 }

@@ -1,20 +1,33 @@
+import icons { Icon }
 import widgets/dialog
+import widgets/shortcuts
+import ./commands
 import ./game
 import ./views/basket { Basket }
 import ./views/board { Board }
 import ./views/cloth { Textures }
 import ./views/finale { Finale }
+import ./views/help { Help }
 import ./views/stage { Stage }
 import ./views/tools { Tools }
 import ./views/verdict { Verdict }
 import ./views/wardrobe { Wardrobe }
 
 view Page() {
-  <div class="workshop dark">
+  var keys = shortcuts.Listener()
+  var shows_help = false
+
+  <div
+    class="workshop dark"
+    on.keydown={if @keys.press(event, commands.all) is some(chosen) { commands.run(chosen) }}
+  >
     <Textures/>
     <header class="masthead">
       <h1>"The Harlequin’s Coat"</h1>
       <p>"Ten ragged panels, three ways to lay a diamond, and not one triangle to spare."</p>
+      <button aria-label="How to play" on.click={@shows_help = true}>
+        <Icon name={icons.book_open}/><span>"How to play"</span>
+      </button>
     </header>
     <main id="bench" class="bench">
       if game.shows_whole_coat {
@@ -27,6 +40,7 @@ view Page() {
     </main>
     <Wardrobe/>
     if not game.shows_whole_coat { <Basket/> }
+    if @shows_help { <Help on.close={@shows_help = false}/> }
     <dialog.ConfirmDialog/>
   </div>
 }

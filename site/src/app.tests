@@ -124,3 +124,24 @@ test "starting over asks first, and then clears the diamonds and the tally" {
     and tally(tab) == "0 dead ends · 0 hints"
     and tab.is_disabled("Undo")
 }
+
+test "the shortcuts take a hint, undo, redo and shade a dead end" {
+  tab = open_tab("/")
+  for key in ["h", "h", "ctrl+z", "ctrl+z", "ctrl+shift+z", "t"] { tab.press(key) }
+  expect sewn(tab) == [1, 0, 0]
+  tab.press("ctrl+z")
+  click(tab, 12.9, 8.0)
+  expect tab.count(css(".trouble")) == 0
+  tab.press("t")
+  expect tab.count(css(".trouble")) == 1
+}
+
+test "the help shows a real dead end and a finished hexagon, and takes the keys while it's open" {
+  tab = open_tab("/")
+  tab.click("How to play")
+  expect tab.count(css(".help .pocket text")) == 3 and tab.count(css(".help .neighbors text")) == 2
+  expect tab.count(css(".help figure:last-child .silk")) == 12
+  tab.press("h")
+  tab.click("Back to the coat")
+  expect tab.count(css(".help")) == 0 and sewn(tab) == [0, 0, 0]
+}

@@ -29,11 +29,16 @@ pub fn finish_by_hints(tab: BrowserTab) {
   while tab.is_visible("Hint") and tab.is_enabled("Hint") { tab.click("Hint") }
 }
 
-// Opens the page with these pieces already finished, each with no dead end and no hint.
-pub fn open_with_finished(pieces: [Piece]) -> BrowserTab {
+// These pieces are finished, each with no dead end and no hint.
+pub fn progress_with(pieces: [Piece]) -> Progress {
+  Progress { works: Map.of(pieces, piece => (piece, Work { diamonds: solution(piece) })) }
+}
+
+pub fn open_with(saved: Progress) -> BrowserTab {
   tab = open_tab("/")
-  saved = Progress { works: Map.of(pieces, piece => (piece, Work { diamonds: solution(piece) })) }
   tab.store(:local, "harlequin-coat", json.encode(saved))
   tab.reload()
   tab
 }
+
+pub fn open_with_finished(pieces: [Piece]) -> BrowserTab { open_with(progress_with(pieces)) }

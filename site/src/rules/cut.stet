@@ -62,7 +62,7 @@ pub fn Cut.extent(self) -> List<Triangle> {
   @cloth.keys() + taken.flat_map(diamond => [diamond.up, diamond.down])
 }
 
-fn diamond_at(row: Int, column: Int, lean: Lean) -> Diamond {
+pub fn diamond_at(row: Int, column: Int, lean: Lean) -> Diamond {
   triangle = Triangle.at(row, column) else off_the_grid()
   Diamond.leaning(triangle, lean) else off_the_grid()
 }

@@ -12,6 +12,13 @@ pub type Panel { pub readonly cloth: Set<Triangle>, pub readonly diamonds: List<
 
 pub fn Panel.new(take cloth: Set<Triangle>) -> Panel { Panel { cloth, diamonds: [] } }
 
+// Sews the diamonds in order, leaving out any that doesn't fit.
+pub fn Panel.sewn(take cloth: Set<Triangle>, diamonds: [Diamond]) -> Panel {
+  var panel = Panel(cloth)
+  for diamond in diamonds { _ = panel.sew(diamond) }
+  panel
+}
+
 pub fn Panel.is_free(self, triangle: Triangle) -> Bool {
   @cloth.has(triangle) and not @diamonds.any(diamond => diamond.covers(triangle))
 }

@@ -9,11 +9,7 @@ pub data Work { diamonds: List<Diamond> = [], dead_ends: Int = 0, hints: Int = 0
 Work is Json
 
 // Saved text may have been edited, so each diamond is sewn afresh, and dropped if it doesn't fit.
-pub fn Work.panel(self, piece: Piece) -> Panel {
-  var panel = Panel(piece.cut().cloth)
-  for diamond in @diamonds { _ = panel.sew(diamond) }
-  panel
-}
+pub fn Work.panel(self, piece: Piece) -> Panel { Panel.sewn(piece.cut().cloth, @diamonds) }
 
 pub fn Work.is_flawless(self) -> Bool { @dead_ends == 0 and @hints == 0 }
 

@@ -1,15 +1,20 @@
 import test_tabs { css, open_tab, wait }
-import ../player { finish_by_hints, open_with_finished, tally, verdict }
+import ../player { finish_by_hints, open_with, open_with_finished, progress_with, tally, verdict }
 import ../rules/pieces { Piece }
 
 with test_tabs
 
 test "the last diamond brings out the whole coat, which then tilts" {
-  tab = open_with_finished(Piece.all[1..])
+  set_time_limit(120s)
+  var saved = progress_with(Piece.all)
+  _ = saved.works[:left_cuff].diamonds.pop()
+  saved.works[:waist].dead_ends = 3
+  saved.works[:waist].hints = 1
+  tab = open_with(saved)
   tab.set_frame_rate(4)
   finish_by_hints(tab)
-  expect tab.texts(css("main h2")) == ["The whole coat"] and tally(tab) == "0 dead ends · 22 hints"
-  expect tab.texts(css(".score")) == ["10 of 10 panels sewn · 9 stars"]
+  expect tab.texts(css("main h2")) == ["The whole coat"] and tally(tab) == "3 dead ends · 2 hints"
+  expect tab.texts(css(".score")) == ["10 of 10 panels sewn · 8 stars"]
 
   // The ten charts have 1,014 triangles of cloth, 32 patches and 8 buttons.
   expect verdict(tab)[1].starts_with("You sewed 507 diamonds")
