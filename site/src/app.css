@@ -16,6 +16,9 @@
 
 .bench {
   grid-area: bench;
+  position: sticky;
+  top: 0;
+  height: max(100dvh, 32rem);
   display: flex;
   flex-direction: column;
   gap: 0.75rem;
@@ -24,10 +27,15 @@
   background: radial-gradient(ellipse at 50% 45%, #45295a, #271634 75%);
 }
 
+@media (max-height: 49rem) {
+  .masthead { padding-top: 1.5rem }
+  .masthead h1 { font-size: 2rem }
+}
+
 @media (max-width: 56rem) {
   .workshop { grid-template: "masthead" auto "bench" auto "wardrobe" auto "basket" auto / minmax(0, 1fr) }
   .masthead { display: flex; align-items: center; justify-content: space-between; padding: 0.5rem 0.75rem }
   .masthead h1 { margin: 0; font-size: 1.5rem }
   .masthead :is(p, span) { display: none }
-  .bench { min-height: calc(100svh - 6rem); padding: 0.75rem }
+  .bench { position: static; height: auto; min-height: calc(100svh - 6rem); padding: 0.75rem }
 }

@@ -145,3 +145,12 @@ test "the help shows a real dead end and a finished hexagon, and takes the keys 
   tab.click("Back to the coat")
   expect tab.count(css(".help")) == 0 and sewn(tab) == [0, 0, 0]
 }
+
+test "the verdict is in sight without scrolling, on a phone and on a short laptop" {
+  tab = open_tab("/")
+  for (width, height) in [(360, 660), (1366, 620)] {
+    tab.resize(width, height)
+    strip = tab.bounding_box(css(".verdict"))
+    expect strip.y + strip.height <= F64(height) and not tab.overflows_horizontally(css("html"))
+  }
+}

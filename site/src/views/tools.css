@@ -2,7 +2,7 @@ header { display: flex; flex-wrap: wrap; align-items: center; justify-content: s
 h2 { margin: 0; font: 400 1.75rem var(--font-heading) }
 .tally { margin: 0; color: var(--chalk) }
 .tools { display: flex }
-button { color: var(--linen) }
+button { background: none; color: var(--linen) }
 button:hover:enabled { background: #ffffff1a }
 
 @media (max-width: 40rem) {

@@ -1,9 +1,10 @@
 // The whole coat as it stands, from which the player picks a piece to sew.
 import ../game
+import ../rules/cut { Cut }
 import ../rules/pieces { Piece, whole_coat }
 import ../rules/progress { Work }
 import ../shapes/frame { Frame }
-import ../shapes/plane
+import ../shapes/plane { Point }
 import ./cloth { Silk, Trimmings }
 
 const star_shape = "0,-36 10,-13 34,-11 16,5 21,29 0,17 -21,29 -16,5 -34,-11 -10,-13"
@@ -29,6 +30,9 @@ pub view Wardrobe() {
 view CoatPiece(piece: Piece, work: Work) {
   live cut = piece.cut()
   live extent = @cut.extent()
+  live lining = plane.area(@extent)
+  live seam = plane.outline(@extent)
+  live tag = tag_place(@cut)
   live panel = work.panel(piece)
   live is_finished = @panel.is_finished()
   live standing = if not @is_finished {
@@ -54,11 +58,11 @@ view CoatPiece(piece: Piece, work: Work) {
     on.keydown.enter={choose()}
     on.keydown.space.prevent={choose()}
   >
-    <path class="lining" d={plane.area(@extent)}/>
+    <path class="lining" d={@lining}/>
     <Trimmings cut={@cut}/>
     for diamond in @panel.diamonds key diamond { <Silk diamond={diamond}/> }
-    <path class="seam" d={plane.outline(@extent)}/>
-    <g class="tag" transform="translate({plane.mean(@extent.map(plane.center)).svg()})">
+    <path class="seam" d={@seam}/>
+    <g class="tag" transform="translate({@tag.svg()})">
       if not @is_finished {
         <circle r="36"/>
         <text>"{Int(piece) + 1}"</text>
@@ -67,4 +71,14 @@ view CoatPiece(piece: Piece, work: Work) {
       }
     </g>
   </g>
+}
+
+// A tag goes as near the middle of its piece as it can without hiding a button.
+fn tag_place(cut: Cut) -> Point {
+  places = cut.extent().map(plane.center)
+  buttons = cut.buttons.map(button => plane.points(button.below)[0])
+  clear =
+    places.filter(place => buttons.all(button => button.distance_to(place) > 2.0 * plane.side))
+  middle = plane.mean(places)
+  clear.min_by(place => place.distance_to(middle)) else middle
 }
