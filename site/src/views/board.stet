@@ -30,6 +30,9 @@ pub view Board() {
 
   fn press(event: PointerEvent) {
     if event.button != 0 { return }
+
+    // A second finger means a pinch, which shouldn't sew anything.
+    if @stroke is some(stroke) and stroke.pointer != event.id { return cancel() }
     @aim = Aim.at(point_of(event))
     @stroke = Stroke(event.id, point_of(event))
   }

@@ -34,11 +34,13 @@ test "a tap sews, but a touch that's interrupted doesn't" {
   expect sewn(tab) == [1, 0, 0] and tab.count(css(".ghost-diamond")) == 0
 }
 
-test "two fingers don't sew the cloth between them" {
+test "two fingers sew nothing" {
   tab = open_tab("/")
   tab.finger_down(css("#board"), 160.0, 606.0)
   tab.finger_down(css("#board"), 320.0, 606.0, finger: 2)
   tab.finger_move(css("#board"), 161.0, 606.0)
+  tab.finger_up(finger: 2)
+  tab.finger_up()
   expect sewn(tab) == [0, 0, 0]
 }
 
