@@ -154,3 +154,8 @@ test "the verdict is in sight without scrolling, on a phone and on a short lapto
     expect strip.y + strip.height <= F64(height) and not tab.overflows_horizontally(css("html"))
   }
 }
+
+test "pressing things at random breaks nothing" {
+  set_time_limit(120s)
+  open_tab("/").run_random_steps(60)
+}

@@ -1,4 +1,4 @@
-import test_tabs { BrowserTab, css, open_tab, wait }
+import test_tabs { BoundingBox, BrowserTab, css, open_tab, wait }
 import ../player { finish_by_hints, open_with_finished, sewn }
 
 with test_tabs
@@ -47,4 +47,21 @@ test "with reduced motion the cubes appear at once, and keys and drags turn them
   expect tab.attribute(last_face, "transform") == at_rest
   tab.drag(css("#relief"), css(".verdict"))
   expect tab.attribute(last_face, "transform") != at_rest
+}
+
+test "the cubes fade in exactly over the diamonds that they stand for" {
+  tab = open_with_finished([:right_cuff])
+  tab.set_frame_rate(10)
+  tab.click("Right cuff, starred")
+  wait(500ms)
+  for lean in ["left", "upright", "right"] {
+    diamonds = tab.bounding_boxes(css("#board .silk.lean-{lean} .dye"))
+    squares = tab.bounding_boxes(css("#relief .of-silk.lean-{lean}"))
+    expect diamonds.size == squares.size and not diamonds.is_empty()
+    expect diamonds.all(diamond => squares.any(square => have_same_center(diamond, square)))
+  }
+}
+
+fn have_same_center(a: BoundingBox, b: BoundingBox) -> Bool {
+  (a.x - b.x + (a.width - b.width) / 2.0).hypot(a.y - b.y + (a.height - b.height) / 2.0) < 1.0
 }
