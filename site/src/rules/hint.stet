@@ -52,9 +52,6 @@ fn salvage(panel: Panel) -> Panel? {
   var kept = Panel(panel.cloth)
   if survey(kept) is :dead_end(_) { return none }
   for diamond in panel.diamonds {
-    invariant can_finish(kept) and identical(kept.cloth, panel.cloth)
-    invariant every other in kept.diamonds { panel.diamonds.has(other) }
-
     var trial = kept
     if trial.sew(diamond) and survey(trial) is :open(_) { kept = trial }
   }

@@ -21,14 +21,7 @@ pub fn Pairing.pair_all(edit self) -> List<Pocket> {
   }
 
   var pockets = List<Pocket>()
-  triangles = @free.keys()
-  for index, triangle in triangles {
-    invariant identical(@free, old @free)
-    invariant every pocket in pockets { is_short(pocket, @free) }
-    invariant if pockets.is_empty() {
-      every done in triangles[..index] { @partners.has(done) }
-    }
-
+  for triangle in @free.keys() {
     if @partners.has(triangle) { continue }
     var tried = Pocket {}
     if not @find_partner(triangle, edit tried) { pockets.push(tried) }
@@ -61,7 +54,6 @@ fn Pairing.find_partner(edit self, single: Triangle, edit tried: Pocket) -> Bool
 
   neighbors = single.neighbors()
   for index, neighbor in neighbors {
-    invariant identical(@free, old @free)
     invariant every other: Triangle { @partners.get(other) == (old @partners).get(other) }
     invariant is_enclosed(tried, @free)
     invariant shortage(tried) == shortage(old tried)
@@ -78,6 +70,7 @@ fn Pairing.find_partner(edit self, single: Triangle, edit tried: Pocket) -> Bool
     if @find_partner(rival, edit tried) { return true }
     _ = @cut_in(rival, neighbor)
 
+    // The rival has its partner back, and the pocket has gained the two of them.
     prove @partners.get(neighbor) == rival and @partners.get(rival) == neighbor
     prove every other: Triangle {
       other == single
