@@ -14,6 +14,7 @@ pub fn survey(panel: Panel) -> Outlook {
 
   // Nobody is told to give up on a panel that they could finish, or to go on with one they can't.
   claim (result is :open(_)) == can_finish(panel)
+  claim terminates
   claim never panics except ["deep recursion"]
 
   var pairing = Pairing(panel.free())

@@ -36,6 +36,8 @@ fn Pairing.find_partner(edit self, single: Triangle, edit tried: Pocket) -> Bool
   proved require @free.has(single) and not @partners.has(single)
   proved require is_enclosed(tried, @free)
   proved require every other in tried.triangles { is_rival(other, single, @partners, tried) }
+  proved require every other in tried.neighbors { @free.has(other) }
+  decreases @free.size - tried.neighbors.size
   claim identical(@free, old @free)
 
   // A search that succeeds leaves nobody without a partner who had one.
@@ -56,6 +58,7 @@ fn Pairing.find_partner(edit self, single: Triangle, edit tried: Pocket) -> Bool
   for index, neighbor in neighbors {
     invariant every other: Triangle { @partners.get(other) == (old @partners).get(other) }
     invariant is_enclosed(tried, @free)
+    invariant every other in tried.neighbors { @free.has(other) }
     invariant shortage(tried) == shortage(old tried)
     invariant has_grown(old tried, tried, @partners)
     invariant every other in tried.triangles { is_rival(other, single, @partners, tried) }
@@ -65,6 +68,9 @@ fn Pairing.find_partner(edit self, single: Triangle, edit tried: Pocket) -> Bool
 
     if not @free.has(neighbor) or not tried.neighbors.add(neighbor) { continue }
     rival = @cut_in(single, neighbor) else return true
+
+    // The search ends, since each step asks a new neighbor and there are only so many.
+    proof part_is_no_larger(tried.neighbors, @free)
     spec asked = tried
     spec swapped = @partners
     if @find_partner(rival, edit tried) { return true }
@@ -122,6 +128,13 @@ spec fn is_rival(
   other.is_up() == single.is_up()
     and partners.get(other) is some(held)
     and tried.neighbors.has(held)
+}
+
+proof fn part_is_no_larger(part: Set<Triangle>, whole: Set<Triangle>) {
+  require every triangle in part { whole.has(triangle) }
+  claim part.size <= whole.size
+
+  pigeonhole(part.keys(), triangle => triangle, whole.keys())
 }
 
 spec fn shortage(pocket: Pocket) -> Int { pocket.triangles.size - pocket.neighbors.size }

@@ -4,16 +4,24 @@ import ./grid { Diamond, Triangle }
 // `cloth` has the triangles that the player must cover, so none under a button or a patch.
 // `diamonds` is in the order that they were sewn.
 pub type Panel { pub readonly cloth: Set<Triangle>, pub readonly diamonds: List<Diamond> }
-  // No diamond hangs off the cloth, and no two overlap.
-  claim every diamond in @diamonds { @cloth.has(diamond.up) and @cloth.has(diamond.down) }
-  claim every later in 0..@diamonds.size {
-    every earlier in 0..later { not @diamonds[earlier].overlaps(@diamonds[later]) }
+  claim lie_flat(@diamonds, @cloth)
+
+// No diamond hangs off the cloth, and no two overlap.
+spec fn lie_flat(diamonds: [Diamond], cloth: Set<Triangle>) -> Bool {
+  are_on_cloth = every diamond in diamonds { cloth.has(diamond.up) and cloth.has(diamond.down) }
+  are_on_cloth and every later in 0..diamonds.size {
+    every earlier in 0..later { not diamonds[earlier].overlaps(diamonds[later]) }
   }
+}
 
 pub fn Panel.new(take cloth: Set<Triangle>) -> Panel { Panel { cloth, diamonds: [] } }
 
 // Sews the diamonds in order, leaving out any that doesn't fit.
 pub fn Panel.sewn(take cloth: Set<Triangle>, diamonds: [Diamond]) -> Panel {
+  // So a panel that's rebuilt from its own diamonds, as a saved one is, comes back the same.
+  claim identical(result.cloth, old cloth)
+  claim if lie_flat(diamonds, old cloth) { result.diamonds == diamonds }
+
   var panel = Panel(cloth)
   for diamond in diamonds { _ = panel.sew(diamond) }
   panel
