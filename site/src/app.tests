@@ -8,6 +8,8 @@ test "the page opens on the bare left cuff" {
   expect tab.texts(css("main h2")) == ["Left cuff"]
   expect tab.count(css("#board .linen")) == 44 and tab.count(css("#board .linen.up")) == 22
   expect tab.count(css("#board .patch")) == 1 and tab.count(css("#board .pearl-button")) == 1
+  expect tab.attribute(css("#board .patch"), "transform") == "translate(170.0,502.3) rotate(60)"
+  expect tab.attribute(css("#board .pearl-button"), "transform") == "translate(240.0,554.3)"
 }
 
 test "pointing shows a diamond, a click sews it there, and another unpicks it" {

@@ -11,3 +11,8 @@ test "the next piece skips those that are finished, and goes round" {
   expect next_piece(:right_tail, [:left_cuff, :right_tail]) == some(:right_cuff)
   expect next_piece(:waist, Piece.all) is none
 }
+
+test "either a dead end or a hint costs the star" {
+  expect Work {}.is_flawless()
+  expect not Work { dead_ends: 1 }.is_flawless() and not Work { hints: 1 }.is_flawless()
+}

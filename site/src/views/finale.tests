@@ -13,6 +13,9 @@ test "the last diamond brings out the whole coat, which then tilts" {
   tab = open_with(saved)
   tab.set_frame_rate(4)
   finish_by_hints(tab)
+
+  // There's no Undo on this screen, so its key shouldn't work either.
+  tab.press("ctrl+z")
   expect tab.texts(css("main h2")) == ["The whole coat"] and tally(tab) == "3 dead ends · 2 hints"
   expect tab.texts(css(".score")) == ["10 of 10 panels sewn · 8 stars"]
 

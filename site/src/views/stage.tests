@@ -34,6 +34,13 @@ test "leaving in the middle of the tilt brings back flat cloth at once" {
   expect tab.count(css("#relief")) == 0 and tab.count(css("#board")) == 1
 }
 
+test "a panel that was laid flat tilts again when it's finished again" {
+  tab = open_tab("/")
+  finish_by_hints(tab)
+  for button in ["Lay it flat", "Undo", "Redo"] { tab.click(button) }
+  expect tab.is_visible("Lay it flat")
+}
+
 test "with reduced motion the cubes appear at once, and keys and drags turn them" {
   tab = open_with_finished([:collar])
   tab.set_reduced_motion(true)
