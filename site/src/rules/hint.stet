@@ -6,22 +6,67 @@ import ./panel { Panel, can_finish, finishes }
 // A diamond is forced if one of its triangles had no other free neighbor.
 pub type Hint = sewed(diamond: Diamond, is_forced: Bool) | unpicked(diamonds: List<Diamond>)
 
+// Whether the hint says just what happened to the panel, and gives the real reason.
+pub spec fn is_truthful(hint: Hint, before: Panel, after: Panel) -> Bool {
+  match hint {
+    :sewed(diamond, is_forced) => {
+      has_right_reason = if is_forced {
+        not has_choice(before, diamond.up) or not has_choice(before, diamond.down)
+      } else {
+        every triangle: Triangle {
+          if before.is_free(triangle) { has_choice(before, triangle) }
+        }
+      }
+
+      after.diamonds == before.diamonds + [diamond] and has_right_reason
+    }
+    :unpicked(removed) => {
+      adds_none = every diamond in after.diamonds { before.diamonds.has(diamond) }
+      names_each_once =
+        removed == before.diamonds.filter(diamond => not after.diamonds.has(diamond))
+      none_could_stay = every diamond in removed { is_in_the_way(diamond, after) }
+      not can_finish(before) and adds_none and names_each_once and none_could_stay
+    }
+  }
+}
+
+// The triangle has at least two free neighbors.
+spec fn has_choice(panel: Panel, triangle: Triangle) -> Bool {
+  any a: Triangle {
+    any b: Triangle {
+      a != b
+        and triangle.touches(a)
+        and triangle.touches(b)
+        and panel.is_free(a)
+        and panel.is_free(b)
+    }
+  }
+}
+
+// No finished panel has this diamond as well as all of those that are sewn here.
+spec fn is_in_the_way(diamond: Diamond, panel: Panel) -> Bool {
+  every finished: Panel {
+    if grows_into(panel, finished) { not finished.diamonds.has(diamond) }
+  }
+}
+
+spec fn grows_into(panel: Panel, finished: Panel) -> Bool {
+  keeps_all = every diamond in panel.diamonds { finished.diamonds.has(diamond) }
+  identical(finished.cloth, panel.cloth) and finished.is_finished() and keeps_all
+}
+
 pub fn take_hint(edit panel: Panel) -> Hint? {
   // A hint always leaves the panel possible to finish.
   claim if result is none { identical(panel, old panel) } else { can_finish(panel) }
 
   // There's always a hint, unless the panel is finished or could never have been.
   claim if result is none { panel.is_finished() or not can_finish(Panel(panel.cloth)) }
+  claim terminates
+  claim never panics except ["deep recursion"]
 
-  // It does just what it says, and undoes the player's work only at a dead end.
+  // All that it tells the player is true.
   claim identical(panel.cloth, old panel.cloth)
-  claim if result is some(:sewed(diamond, _)) { panel.diamonds == old panel.diamonds + [diamond] }
-  claim if result is some(:unpicked(removed)) {
-    not can_finish(old panel) and every diamond: Diamond {
-      panel.diamonds.has(diamond)
-        == ((old panel).diamonds.has(diamond) and not removed.has(diamond))
-    }
-  }
+  claim if result is some(hint) { is_truthful(hint, old panel, panel) }
 
   match survey(panel) {
     :open(rest) => {
@@ -49,14 +94,39 @@ fn salvage(panel: Panel) -> Panel? {
     every diamond in kept.diamonds { panel.diamonds.has(diamond) }
   }
 
+  claim if result is some(kept) {
+    every diamond in panel.diamonds { kept.diamonds.has(diamond) or is_in_the_way(diamond, kept) }
+  }
+
   var kept = Panel(panel.cloth)
   if survey(kept) is :dead_end(_) { return none }
-  for diamond in panel.diamonds {
+  for index, diamond in panel.diamonds {
+    invariant identical(kept.cloth, panel.cloth) and can_finish(kept)
+    invariant every other in kept.diamonds { panel.diamonds[..index].has(other) }
+    invariant every done in panel.diamonds[..index] {
+      kept.diamonds.has(done) or is_in_the_way(done, kept)
+    }
+
     var trial = kept
-    if trial.sew(diamond) and survey(trial) is :open(_) { kept = trial }
+    prove trial.fits(diamond)
+    _ = trial.sew(diamond)
+    prove every finished: Panel {
+      if grows_into(trial, finished) { can_finish(trial) }
+    } by {
+      shows_a_way(trial, finished)
+    }
+
+    if survey(trial) is :open(_) { kept = trial }
   }
 
   kept
+}
+
+proof fn shows_a_way(panel: Panel, finished: Panel) {
+  require grows_into(panel, finished)
+  claim can_finish(panel)
+
+  prove finishes(panel, finished.diamonds.filter(diamond => not panel.diamonds.has(diamond)))
 }
 
 fn room_around(panel: Panel, diamond: Diamond) -> Int {
@@ -64,5 +134,10 @@ fn room_around(panel: Panel, diamond: Diamond) -> Int {
 }
 
 fn free_neighbors(panel: Panel, triangle: Triangle) -> Int {
+  claim (result >= 2) == has_choice(panel, triangle)
+  claim every other: Triangle {
+    if triangle.touches(other) and panel.is_free(other) { result >= 1 }
+  }
+
   triangle.neighbors().count(neighbor => panel.is_free(neighbor))
 }
