@@ -1,6 +1,7 @@
 // What the page tests do to the board, and read back from it.
 import json
 import test_tabs { BrowserTab, css, open_tab }
+import ./rules/grid { Diamond }
 import ./rules/pieces { Piece }
 import ./rules/progress { Progress, Work }
 import ./rules/samples { solution }
@@ -42,3 +43,7 @@ pub fn open_with(saved: Progress) -> BrowserTab {
 }
 
 pub fn open_with_finished(pieces: [Piece]) -> BrowserTab { open_with(progress_with(pieces)) }
+
+pub fn open_at(piece: Piece, diamonds: [Diamond]) -> BrowserTab {
+  open_with(Progress { last_opened: piece, works: Map.of([piece], it => (it, Work { diamonds })) })
+}

@@ -1,4 +1,6 @@
-import ./samples { diamond, drawn, half_sewn, hexagon, ways_to_finish }
+import ./model
+import ./pieces { Piece }
+import ./samples { diamond, drawn, half_sewn, hexagon, muddled, ways_to_finish }
 
 test "a hint picks a triangle that has only one neighbor left" {
   var panel = drawn(["  ^v^", "v^v^v"])
@@ -34,4 +36,36 @@ test "a hint unpicks no diamond that could have stayed" (seed: u32) {
     var with_it = copy panel
     expect with_it.sew(gone) and ways_to_finish(with_it) == 0
   }
+}
+
+test "on the real pieces, a hint unpicks just what couldn't join the older work" (
+  piece: Piece,
+  seed: u32,
+) {
+  var panel = muddled(piece, seed), kept = List<Diamond>(), mistakes = List<Diamond>()
+  for sewn in panel.diamonds {
+    is_safe = model.pairings(model.uncovered(panel.cloth, kept + [sewn])) > 0
+    if is_safe { kept.push(sewn) } else { mistakes.push(sewn) }
+  }
+
+  if mistakes.is_empty() { return }
+  expect take_hint(edit panel) == some(:unpicked(mistakes))
+  expect panel.diamonds == kept
+}
+
+test "on the real pieces, hints give true reasons all the way to the finish" (
+  piece: Piece,
+  seed: u32,
+) {
+  var panel = muddled(piece, seed)
+  _ = take_hint(edit panel)
+  while not panel.is_finished() {
+    free = model.free(panel)
+    cornered = free.filter(triangle => model.beside([triangle], free).size == 1)
+    some(:sewed(sewn, is_forced)) = take_hint(edit panel) else panic("the hint should sew")
+    expect is_forced == not cornered.is_empty()
+    expect is_forced == (cornered.has(sewn.up) or cornered.has(sewn.down))
+  }
+
+  expect model.free(panel).is_empty()
 }

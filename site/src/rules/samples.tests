@@ -1,4 +1,4 @@
-// Small panels for the tests of the rules.
+// Panels for the tests of the rules.
 import random
 import ./grid { Diamond, Lean, Place, Triangle }
 import ./outlook { survey }
@@ -53,4 +53,39 @@ expect ways_to_finish(hexagon()) == 20
 pub fn solution(piece: Piece) -> List<Diamond> {
   :open(rest) = survey(Panel(piece.cut().cloth)) else panic("the piece can't be finished")
   rest
+}
+
+// A piece as a fair player leaves it at their first dead end. They sew at random, but see any
+// pocket of up to `eyesight` triangles coming. With luck they finish the piece.
+pub fn played(piece: Piece, seed: u32, eyesight: Int) -> Panel {
+  var panel = Panel(piece.cut().cloth)
+  for candidate in shuffled_diamonds(panel, seed) {
+    var next = copy panel
+    if not next.sew(candidate) { continue }
+    match survey(next) {
+      :open(_) => panel = next
+      :dead_end(pocket) => if pocket.triangles.size > eyesight { return next }
+    }
+  }
+
+  panel
+}
+
+// A piece on which the player has gone on past a dead end, and may have made several more.
+pub fn muddled(piece: Piece, seed: u32) -> Panel {
+  var panel = played(piece, seed, 2)
+  more = shuffled_diamonds(panel, seed)
+  for candidate in more[..Int(seed) % (more.size + 1)] { _ = panel.sew(candidate) }
+  panel
+}
+
+// All the diamonds that would fit, in a random order.
+pub fn shuffled_diamonds(panel: Panel, seed: u32) -> List<Diamond> {
+  var diamonds = List<Diamond>(), rng = random.new(seed)
+  for triangle in panel.cloth.filter(it => it.is_up()) {
+    diamonds.extend(Lean.all.filter_map(lean => Diamond.leaning(triangle, lean)))
+  }
+
+  rng.shuffle(edit diamonds)
+  diamonds.filter(it => panel.fits(it))
 }
