@@ -7,7 +7,8 @@ import ./rules/hint { Hint, take_hint }
 import ./rules/outlook { survey }
 import ./rules/panel { Panel }
 import ./rules/pieces { Piece }
-import ./rules/progress { Progress, Work }
+import ./rules/progress { Progress }
+import ./rules/work { Work }
 
 // Undo would wipe out what another tab has sewn, so a change from there ends the history.
 live saved = storage.slot("harlequin-coat", Progress {}, on.outside_change: forget_moves())
@@ -59,7 +60,11 @@ pub fn sew(diamond: Diamond) {
   if not next.sew(diamond) { return }
   was_dead_end = @is_dead_end
   move_to(next)
-  if @is_dead_end and not was_dead_end { keep(Work { ..@work, dead_ends: @work.dead_ends + 1 }) }
+  if @is_dead_end and not was_dead_end {
+    var counted = copy @work
+    counted.count_dead_end()
+    keep(counted)
+  }
 }
 
 pub fn unpick(diamond: Diamond) {
@@ -72,7 +77,9 @@ pub fn ask_for_hint() {
   var next = copy @panel
   given = take_hint(edit next) else return
   move_to(next)
-  keep(Work { ..@work, hints: @work.hints + 1 })
+  var counted = copy @work
+  counted.count_hint()
+  keep(counted)
   @latest_hint = given
 }
 
@@ -87,7 +94,7 @@ pub fn step_forward() {
 }
 
 pub fn start_over() {
-  keep(Work {})
+  keep(Work())
   forget_moves()
 }
 
@@ -108,7 +115,9 @@ fn move_to(next: Panel) {
 }
 
 fn lay_out(diamonds: [Diamond]) {
-  keep(Work { ..@work, diamonds })
+  var changed = copy @work
+  changed.diamonds = diamonds
+  keep(changed)
   @latest_hint = none
   @wants_flat = false
   @wants_whole_coat = @finished.size == Piece.all.size

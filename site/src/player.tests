@@ -3,8 +3,8 @@ import json
 import test_tabs { BrowserTab, css, open_tab }
 import ./rules/grid { Diamond }
 import ./rules/pieces { Piece }
-import ./rules/progress { Progress, Work }
-import ./rules/samples { solution }
+import ./rules/progress { Progress }
+import ./rules/samples { saved_work, solution }
 
 // Row 12.5 is halfway down row 12, and column 7.5 is on the side between columns 7 and 8.
 pub fn point(tab: BrowserTab, row: F64, column: F64) {
@@ -32,7 +32,7 @@ pub fn finish_by_hints(tab: BrowserTab) {
 
 // These pieces are finished, each with no dead end and no hint.
 pub fn progress_with(pieces: [Piece]) -> Progress {
-  Progress { works: Map.of(pieces, piece => (piece, Work { diamonds: solution(piece) })) }
+  Progress { works: Map.of(pieces, piece => (piece, saved_work(solution(piece)))) }
 }
 
 pub fn open_with(saved: Progress) -> BrowserTab {
@@ -45,5 +45,8 @@ pub fn open_with(saved: Progress) -> BrowserTab {
 pub fn open_with_finished(pieces: [Piece]) -> BrowserTab { open_with(progress_with(pieces)) }
 
 pub fn open_at(piece: Piece, diamonds: [Diamond]) -> BrowserTab {
-  open_with(Progress { last_opened: piece, works: Map.of([piece], it => (it, Work { diamonds })) })
+  open_with(Progress {
+    last_opened: piece,
+    works: Map.of([piece], it => (it, saved_work(diamonds))),
+  })
 }

@@ -1,9 +1,11 @@
 // Panels for the tests of the rules.
+import json
 import random
 import ./grid { Diamond, Lean, Place, Triangle }
 import ./outlook { survey }
 import ./panel { Panel }
 import ./pieces { Piece }
+import ./work { Work }
 
 pub fn at(row: Place, column: Place) -> Triangle { Triangle { row, column } }
 
@@ -88,4 +90,10 @@ pub fn shuffled_diamonds(panel: Panel, seed: u32) -> List<Diamond> {
 
   rng.shuffle(edit diamonds)
   diamonds.filter(it => panel.fits(it))
+}
+
+// Reads a Work from text, as the page does, since nothing else can set its counts.
+pub fn saved_work(diamonds: [Diamond], dead_ends: Int = 0, hints: Int = 0) -> Work {
+  text = "\{\"diamonds\":{json.encode(diamonds)},\"dead_ends\":{dead_ends},\"hints\":{hints}}"
+  json.try_decode<Work>(text) else panic("the work can't be read")
 }

@@ -10,10 +10,10 @@ import ./tools { Heading }
 import ./verdict { TiltButton }
 
 pub view Finale() {
-  live work = game.coat.total()
+  live total = game.coat.total()
 
-  <Heading title="The whole coat" work={@work}/>
-  <Stage covering={landscape.covering(whole_coat, @work.diamonds)} is_tilted={game.is_tilted}>
+  <Heading title="The whole coat" dead_ends={@total.dead_ends} hints={@total.hints}/>
+  <Stage covering={landscape.covering(whole_coat, @total.diamonds)} is_tilted={game.is_tilted}>
     <svg
       id="whole-coat"
       viewBox={Frame.showing(whole_coat.extent()).view_box()}
@@ -21,12 +21,12 @@ pub view Finale() {
       aria-label="The finished coat"
     >
       <Cloth cut={whole_coat}/>
-      for diamond in @work.diamonds key diamond { <Silk diamond={diamond}/> }
+      for diamond in @total.diamonds key diamond { <Silk diamond={diamond}/> }
     </svg>
   </Stage>
   <Banner
     title="Bravo! The coat is finished"
-    detail="You sewed {@work.diamonds.size} diamonds, and built a mountain. Pick a panel to sew it another way."
+    detail="You sewed {@total.diamonds.size} diamonds, and built a mountain. Pick a panel to sew it another way."
   >
     <TiltButton/>
   </Banner>

@@ -1,15 +1,15 @@
 import test_tabs { css, open_tab, wait }
 import ../player { finish_by_hints, open_with, open_with_finished, progress_with, tally, verdict }
 import ../rules/pieces { Piece }
+import ../rules/samples { saved_work, solution }
 
 with test_tabs
 
 test "the last diamond brings out the whole coat, which then tilts" {
   set_time_limit(120s)
   var saved = progress_with(Piece.all)
-  _ = saved.works[:left_cuff].diamonds.pop()
-  saved.works[:waist].dead_ends = 3
-  saved.works[:waist].hints = 1
+  saved.works[:left_cuff] = saved_work(solution(:left_cuff)[1..])
+  saved.works[:waist] = saved_work(solution(:waist), dead_ends: 3, hints: 1)
   tab = open_with(saved)
   tab.set_frame_rate(4)
   finish_by_hints(tab)

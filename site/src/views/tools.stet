@@ -2,20 +2,20 @@
 import icons { Icon }
 import widgets/dialog
 import ../game
-import ../rules/progress { Work }
+import ../rules/work { Work }
 
-pub view Heading(title: Str, work: Work) {
+pub view Heading(title: Str, dead_ends: Int, hints: Int) {
   <hgroup>
     <h2>{title}</h2>
     <p class="tally">
-      "{work.dead_ends.with_noun("dead end", "dead ends")} · {work.hints.with_noun("hint", "hints")}"
+      "{dead_ends.with_noun("dead end", "dead ends")} · {hints.with_noun("hint", "hints")}"
     </p>
   </hgroup>
 }
 
 pub view Tools() {
   <header>
-    <Heading title={game.piece.title} work={game.work}/>
+    <Heading title={game.piece.title} dead_ends={game.work.dead_ends()} hints={game.work.hints()}/>
     <div class="tools">
       <button class="ghost" disabled={not game.can_undo} on.click={game.step_back()}>
         <Icon name={icons.undo_2}/>"Undo"
@@ -26,7 +26,7 @@ pub view Tools() {
       <button class="ghost" disabled={game.is_finished} on.click={game.ask_for_hint()}>
         <Icon name={icons.lightbulb}/>"Hint"
       </button>
-      <button class="ghost" disabled={game.work == Work {}} on.click={await start_over()}>
+      <button class="ghost" disabled={game.work == Work()} on.click={await start_over()}>
         <Icon name={icons.scissors}/>"Start over"
       </button>
     </div>

@@ -2,7 +2,7 @@
 import ../game
 import ../rules/cut { Cut }
 import ../rules/pieces { Piece, whole_coat }
-import ../rules/progress { Work }
+import ../rules/work { Work }
 import ../shapes/frame { Frame }
 import ../shapes/plane { Point }
 import ./cloth { Silk, Trimmings }

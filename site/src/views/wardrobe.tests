@@ -1,5 +1,9 @@
 import test_tabs { css, open_tab }
-import ../player { finish_by_hints, open_with_finished, sewn, tally, verdict }
+import ../player {
+  finish_by_hints, open_with, open_with_finished, progress_with, sewn, tally, verdict,
+}
+import ../rules/samples { saved_work, solution }
+import ../rules/work { Count }
 
 with test_tabs
 
@@ -53,4 +57,23 @@ test "the game goes on when what's saved is nonsense, or nothing can be saved" {
   tab.click("Hint")
   tab.click("Hint")
   expect sewn(tab).sum() == 2
+}
+
+test "an impossible count in a save isn't shown, earns no star and loses no sewing" {
+  (dead_ends, hints, shown) =
+    each((-1, -3, "1 dead end · 1 hint"), (0, 1 << 40, "0 dead ends · 1 hint"))
+  var saved = progress_with([:collar])
+  saved.works[:left_cuff] = saved_work(solution(:left_cuff), dead_ends: dead_ends, hints: hints)
+  tab = open_with(saved)
+  expect tally(tab) == shown and verdict(tab)[0] == "Finished!"
+  expect tab.texts(css(".score")) == ["2 of 10 panels sewn · 1 star"]
+}
+
+test "a hint can't bring a saved count round to none, or overflow it" {
+  (hints, shown) = each((-1, "2 hints"), (Int(Count.max_value()), "4,294,967,295 hints"))
+  var saved = progress_with([])
+  saved.works[:left_cuff] = saved_work(solution(:left_cuff)[1..], hints: hints)
+  tab = open_with(saved)
+  tab.click("Hint")
+  expect tally(tab) == "0 dead ends · {shown}" and verdict(tab)[0] == "Finished!"
 }
