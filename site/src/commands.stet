@@ -15,9 +15,9 @@ pub fn run(chosen: Action) {
   // They all act on the open panel, which is out of sight behind the whole coat.
   if game.shows_whole_coat { return }
   match chosen {
-    :hint => game.ask_for_hint()
+    :hint => game.play(:hint)
     :trouble => game.toggle_trouble()
-    :undo => game.step_back()
-    :redo => game.step_forward()
+    :undo => game.play(:undo)
+    :redo => game.play(:redo)
   }
 }

@@ -3,12 +3,11 @@ import storage
 import extra/undo { History }
 import ./cubes/landscape
 import ./rules/grid { Diamond }
-import ./rules/hint { Hint, take_hint }
+import ./rules/hint { Hint }
 import ./rules/outlook { survey }
-import ./rules/panel { Panel }
 import ./rules/pieces { Piece }
 import ./rules/progress { Progress }
-import ./rules/work { Work }
+import ./rules/work { Move, Work }
 
 // Undo would wipe out what another tab has sewn, so a change from there ends the history.
 live saved = storage.slot("harlequin-coat", Progress {}, on.outside_change: forget_moves())
@@ -55,42 +54,17 @@ pub fn open(chosen: Piece) {
   forget_moves()
 }
 
-pub fn sew(diamond: Diamond) {
-  var next = copy @panel
-  if not next.sew(diamond) { return }
-  was_dead_end = @is_dead_end
-  move_to(next)
-  if @is_dead_end and not was_dead_end {
-    var counted = copy @work
-    counted.count_dead_end()
-    keep(counted)
-  }
-}
+pub fn play(move: Move) {
+  var next = copy @work
+  outcome = next.play(move, @piece, edit @history)
+  if outcome == :refused { return }
+  keep(next)
+  @latest_hint = if outcome is :hinted(given) { some(given) } else { none }
+  @wants_flat = false
+  @wants_whole_coat = @finished.size == Piece.all.size
 
-pub fn unpick(diamond: Diamond) {
-  var next = copy @panel
-  next.unpick(diamond)
-  move_to(next)
-}
-
-pub fn ask_for_hint() {
-  var next = copy @panel
-  given = take_hint(edit next) else return
-  move_to(next)
-  var counted = copy @work
-  counted.count_hint()
-  keep(counted)
-  @latest_hint = given
-}
-
-pub fn step_back() {
-  var diamonds = copy @panel.diamonds
-  if @history.undo(edit diamonds) { lay_out(diamonds) }
-}
-
-pub fn step_forward() {
-  var diamonds = copy @panel.diamonds
-  if @history.redo(edit diamonds) { lay_out(diamonds) }
+  // Each new dead end is a puzzle of its own, so it isn't shaded until the player asks.
+  if not @is_dead_end { @wants_trouble_shown = false }
 }
 
 pub fn start_over() {
@@ -107,23 +81,6 @@ pub fn toggle_tilt() { @wants_flat = not @wants_flat }
 pub fn show_whole_coat() {
   @wants_whole_coat = true
   @wants_flat = false
-}
-
-fn move_to(next: Panel) {
-  @history.record(@panel.diamonds)
-  lay_out(next.diamonds)
-}
-
-fn lay_out(diamonds: [Diamond]) {
-  var changed = copy @work
-  changed.diamonds = diamonds
-  keep(changed)
-  @latest_hint = none
-  @wants_flat = false
-  @wants_whole_coat = @finished.size == Piece.all.size
-
-  // Each new dead end is a puzzle of its own, so it isn't shaded until the player asks.
-  if not @is_dead_end { @wants_trouble_shown = false }
 }
 
 fn keep(changed: Work) {

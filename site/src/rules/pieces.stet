@@ -1,6 +1,8 @@
 // The ten pieces of the coat. They lie side by side on one grid, so they join without a gap.
 import json { Json }
 import ./cut { Cut }
+import ./outlook { survey }
+import ./panel { Panel, can_finish }
 
 // They're in order, from the most forgiving to the least.
 pub table Piece | title: Str {
@@ -18,7 +20,23 @@ pub table Piece | title: Str {
 
 Piece is Json
 
+type Pattern { cut: Cut }
+  claim can_finish(Panel(@cut.cloth))
+
+// The patterns are constants, so a chart that can't be finished stops the build.
+fn Pattern.new(top: Int, left: Int, chart: Str) -> Pattern {
+  cut = Cut.from_chart(top, left, chart)
+  if survey(Panel(cut.cloth)) is :dead_end(_) { panic("a piece can't be finished") }
+  Pattern { cut }
+}
+
 pub fn Piece.cut(self) -> Cut {
+  claim can_finish(Panel(result.cloth))
+
+  @pattern().cut
+}
+
+fn Piece.pattern(self) -> Pattern {
   match self {
     :left_cuff => left_cuff
     :right_cuff => right_cuff
@@ -35,7 +53,7 @@ pub fn Piece.cut(self) -> Cut {
 
 pub const whole_coat = Cut.joined(Piece.all.map(piece => piece.cut()))
 
-const left_cuff = Cut.from_chart(12, 5, """
+const left_cuff = Pattern(12, 5, """
     v^
     ^v^v^
    ^vRR^v^v^
@@ -45,7 +63,7 @@ const left_cuff = Cut.from_chart(12, 5, """
         v^v
   """)
 
-const right_cuff = Cut.from_chart(12, 59, """
+const right_cuff = Pattern(12, 59, """
        ^v^v^
     ^ ^vRR^v^v
   v^v^v^v^v^v^
@@ -55,7 +73,7 @@ const right_cuff = Cut.from_chart(12, 59, """
     v v^v
   """)
 
-const collar = Cut.from_chart(0, 26, """
+const collar = Pattern(0, 26, """
       ^v^v^       ^v^v^
      ^vRR^v      ^v^v^v
   ^v^v^v^v^v^   ^v^v^v^v^v^
@@ -66,7 +84,7 @@ const collar = Cut.from_chart(0, 26, """
               v
   """)
 
-const left_front = Cut.from_chart(3, 26, """
+const left_front = Pattern(3, 26, """
   v^
   ^v^v^
   v^LLv^
@@ -81,7 +99,7 @@ const left_front = Cut.from_chart(3, 26, """
            v
   """)
 
-const right_front = Cut.from_chart(3, 38, """
+const right_front = Pattern(3, 38, """
              ^v^
           ^v^v^
         v^v^v^v
@@ -96,7 +114,7 @@ const right_front = Cut.from_chart(3, 38, """
      v   v
   """)
 
-const waist = Cut.from_chart(14, 26, """
+const waist = Pattern(14, 26, """
     ^v^v^v^ ^v^v^ ^v^ ^v
     v^v^v^v^v^v^v^v^vRR^v
     ^v^vooov^v^v^vooov^v^
@@ -106,7 +124,7 @@ const waist = Cut.from_chart(14, 26, """
            v     v
   """)
 
-const right_sleeve = Cut.from_chart(2, 51, """
+const right_sleeve = Pattern(2, 51, """
    ^
    v^v^
   v^v^v^v
@@ -122,7 +140,7 @@ const right_sleeve = Cut.from_chart(2, 51, """
         v^
   """)
 
-const left_sleeve = Cut.from_chart(3, 9, """
+const left_sleeve = Pattern(3, 9, """
               ^v^v^
              ^v^v^v
           ^v^v^vUv^
@@ -138,7 +156,7 @@ const left_sleeve = Cut.from_chart(3, 9, """
          v^v
   """)
 
-const left_tail = Cut.from_chart(19, 17, """
+const left_tail = Pattern(19, 17, """
           ^v^ ^v  ^
         v^v^v^v^v^v^ ^v
        v^LLv^v^v^v^v^v^
@@ -152,7 +170,7 @@ const left_tail = Cut.from_chart(19, 17, """
        v   v v^v^v
   """)
 
-const right_tail = Cut.from_chart(18, 38, """
+const right_tail = Pattern(18, 38, """
               ^
            ^v^v
   ^v^ ^v^v^v^vUv^

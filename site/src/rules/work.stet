@@ -1,13 +1,22 @@
-// One attempt at a piece: its diamonds, and the counts that decide its star.
+// One attempt at a piece: its diamonds, the counts that decide its star, and the moves that change
+// them.
 import json { Json }
+import extra/undo { History }
 import ./grid { Diamond }
-import ./panel { Panel }
+import ./hint { Hint, is_truthful, take_hint }
+import ./outlook { survey }
+import ./panel { Panel, can_finish }
 import ./pieces { Piece }
 
 // Play can't come near this type's limit, and the counts of all the pieces add up in an Int.
 pub type Count = u32
 
-pub type Work { pub diamonds: List<Diamond> = [], saved_dead_ends: Int = 0, saved_hints: Int = 0 }
+pub type Work { diamonds: List<Diamond> = [], saved_dead_ends: Int = 0, saved_hints: Int = 0 }
+  // Nothing lowers a count, so a star that's lost stays lost. Starting over takes a new Work.
+  claim every method {
+    @dead_ends() >= (old self).dead_ends() and @hints() >= (old self).hints()
+  }
+  claim every method { (old self).is_flawless() or not @is_flawless() }
 
 pub Work is Json {
   saved_dead_ends as "dead_ends"
@@ -33,6 +42,125 @@ fn count_from(saved: Int) -> Count {
 
 pub fn Work.is_flawless(self) -> Bool { @dead_ends() == 0 and @hints() == 0 }
 
-pub fn Work.count_dead_end(edit self) { @saved_dead_ends = Int(@dead_ends().saturating_add(1)) }
+pub type Move = sew(Diamond) | unpick(Diamond) | hint | undo | redo
+pub type Outcome = refused | made | hinted(Hint)
 
-pub fn Work.count_hint(edit self) { @saved_hints = Int(@hints().saturating_add(1)) }
+// The claims are about the panel as it's rebuilt from the work, since that's what the page shows.
+pub fn Work.play(
+  edit self,
+  move: Move,
+  piece: Piece,
+  edit history: History<List<Diamond>>,
+) -> Outcome {
+  spec before = (old self).panel(piece)
+  claim terminates
+  claim never panics except ["deep recursion"]
+
+  claim (result == :refused) == match move {
+    :sew(diamond) => not before.fits(diamond)
+    :unpick(diamond) => not before.diamonds.has(diamond)
+    :hint => before.is_finished()
+    :undo => not (old history).can_undo()
+    :redo => not (old history).can_redo()
+  }
+
+  claim match result {
+    :refused => identical(self, old self) and identical(history, old history)
+    :made => is_made(move, before, @panel(piece))
+    :hinted(hint) =>
+      move == :hint and can_finish(@panel(piece)) and is_truthful(hint, before, @panel(piece))
+  }
+
+  // Each hint is counted, and so is each stitch that makes a dead end. Coming back to one isn't,
+  // unless none has been counted.
+  claim @hints() == counted((old self).hints(), result is :hinted(_))
+  claim @dead_ends() == counted(
+    (old self).dead_ends(),
+    result != :refused
+      and not can_finish(@panel(piece))
+      and ((old self).dead_ends() == 0 or (move is :sew(_) and can_finish(before))),
+  )
+
+  // A move loses the star if, and only if, it takes a hint or leaves a dead end.
+  claim if result != :refused {
+    @is_flawless() == ((old self).is_flawless() and move != :hint and can_finish(@panel(piece)))
+  }
+
+  start = @panel(piece)
+  var panel = copy start
+  outcome = move.make(edit panel, edit history)
+  if outcome == :refused { return :refused }
+
+  @diamonds = panel.diamonds
+  if outcome is :hinted(_) { @saved_hints = one_more(@hints()) }
+  if is_dead_end(panel) and (@dead_ends() == 0 or (move is :sew(_) and not is_dead_end(start))) {
+    @saved_dead_ends = one_more(@dead_ends())
+  }
+
+  prove identical(@panel(piece), panel)
+  outcome
+}
+
+fn Move.make(self, edit panel: Panel, edit history: History<List<Diamond>>) -> Outcome {
+  var diamonds = copy panel.diamonds, outcome = Outcome.made
+  match self {
+    :sew(diamond) => if not panel.sew(diamond) { return :refused }
+    :unpick(diamond) if diamonds.has(diamond) => panel.unpick(diamond)
+    :unpick(_) => return :refused
+    :hint => outcome = :hinted(take_hint(edit panel) else return :refused)
+    :undo | :redo => {
+      has_step = if self == :undo {
+        history.undo(edit diamonds)
+      } else {
+        history.redo(edit diamonds)
+      }
+
+      if not has_step { return :refused }
+      panel = Panel.sewn(panel.cloth, diamonds)
+      return :made
+    }
+  }
+
+  history.record(diamonds)
+  outcome
+}
+
+fn is_dead_end(panel: Panel) -> Bool { survey(panel) is :dead_end(_) }
+
+fn one_more(count: Count) -> Int { Int(count.saturating_add(1)) }
+
+spec fn counted(count: Count, is_due: Bool) -> Int {
+  if is_due and count < Count.max_value() { Int(count) + 1 } else { Int(count) }
+}
+
+// A move by hand changes its own diamond, and no other.
+spec fn is_made(move: Move, before: Panel, after: Panel) -> Bool {
+  match move {
+    :sew(diamond) => after.diamonds == before.diamonds + [diamond]
+    :unpick(diamond) => every other: Diamond {
+      after.diamonds.has(other) == (other != diamond and before.diamonds.has(other))
+    }
+    :hint => false
+    :undo | :redo => true
+  }
+}
+
+// Undo brings back exactly the panel from before a move, and Redo the one from after it. Nothing
+// calls this. It's code because a claim can't make a move.
+pub fn undo_and_redo_retrace(
+  take work: Work,
+  move: Move,
+  piece: Piece,
+  take history: History<List<Diamond>>,
+) -> Bool {
+  require history.max_steps > 0 and move != :undo
+  claim result
+
+  before = work.panel(piece).diamonds
+  if work.play(move, piece, edit history) == :refused { return true }
+  after = work.panel(piece).diamonds
+  _ = work.play(:undo, piece, edit history)
+  is_undone = work.panel(piece).diamonds == before
+  _ = work.play(:redo, piece, edit history)
+  is_undone and work.panel(piece).diamonds == after
+}

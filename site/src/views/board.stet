@@ -22,9 +22,9 @@ pub view Board() {
 
   fn sew_or_unpick() {
     if @to_unpick is some(diamond) {
-      game.unpick(diamond)
+      game.play(:unpick(diamond))
     } else if @to_sew is some(diamond) {
-      game.sew(diamond)
+      game.play(:sew(diamond))
     }
   }
 
@@ -49,7 +49,7 @@ pub view Board() {
 
     // A stroke stops at a dead end, so that the mistake is the last thing sewn.
     for diamond in crossed {
-      game.sew(diamond)
+      game.play(:sew(diamond))
       if game.is_dead_end { return cancel() }
     }
   }

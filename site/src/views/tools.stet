@@ -17,13 +17,13 @@ pub view Tools() {
   <header>
     <Heading title={game.piece.title} dead_ends={game.work.dead_ends()} hints={game.work.hints()}/>
     <div class="tools">
-      <button class="ghost" disabled={not game.can_undo} on.click={game.step_back()}>
+      <button class="ghost" disabled={not game.can_undo} on.click={game.play(:undo)}>
         <Icon name={icons.undo_2}/>"Undo"
       </button>
-      <button class="ghost" disabled={not game.can_redo} on.click={game.step_forward()}>
+      <button class="ghost" disabled={not game.can_redo} on.click={game.play(:redo)}>
         <Icon name={icons.redo_2}/>"Redo"
       </button>
-      <button class="ghost" disabled={game.is_finished} on.click={game.ask_for_hint()}>
+      <button class="ghost" disabled={game.is_finished} on.click={game.play(:hint)}>
         <Icon name={icons.lightbulb}/>"Hint"
       </button>
       <button class="ghost" disabled={game.work == Work()} on.click={await start_over()}>
