@@ -55,6 +55,8 @@ pub fn open(chosen: Piece) {
 }
 
 pub fn play(move: Move) {
+  // Another tab may have saved a move that this one hasn't heard of, and its counts must stand.
+  @saved.read_again()
   var next = copy @work
   outcome = next.play(move, @piece, edit @history)
   if outcome == :refused { return }

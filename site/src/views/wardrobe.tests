@@ -1,3 +1,4 @@
+import json
 import test_tabs { css, open_tab }
 import ../player {
   finish_by_hints, open_with, open_with_finished, progress_with, sewn, tally, verdict,
@@ -76,4 +77,18 @@ test "a hint can't bring a saved count round to none, or overflow it" {
   tab = open_with(saved)
   tab.click("Hint")
   expect tally(tab) == "0 dead ends · {shown}" and verdict(tab)[0] == "Finished!"
+}
+
+test "a tab that hasn't yet heard of another's move doesn't erase its diamonds or its counts" {
+  (button, sewn_after, shown) =
+    each(("Hint", 6, "2 dead ends · 4 hints"), ("Undo", 5, "2 dead ends · 3 hints"))
+  tab = open_tab("/")
+  tab.click("Hint")
+  var saved = progress_with([])
+  saved.works[:left_cuff] = saved_work(solution(:left_cuff)[..5], dead_ends: 2, hints: 3)
+  tab.store(:local, "harlequin-coat", json.encode(saved), is_heard: false)
+  tab.click(button)
+  expect sewn(tab).sum() == sewn_after and tally(tab) == shown
+  tab.reload()
+  expect sewn(tab).sum() == sewn_after and tally(tab) == shown
 }
