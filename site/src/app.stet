@@ -13,6 +13,11 @@ import ./views/tools { Tools }
 import ./views/verdict { Verdict }
 import ./views/wardrobe { Wardrobe }
 
+// No handler gets round the rules: work is saved only by a move, or by the Start over button.
+claim never uses Storage.set except [game.keep, game.keep_last_opened]
+claim never uses game.keep except [game.play, game.start_over]
+claim never uses game.start_over except [tools.start_over]
+
 view Page() {
   var keys = shortcuts.Listener()
   var shows_help = false

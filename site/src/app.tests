@@ -1,5 +1,6 @@
 import test_tabs { css, open_tab }
-import ./player { click, finish_by_hints, point, sewn, tally, verdict }
+import ./player { click, finish_by_hints, point, sew_by_hand, sewn, tally, verdict }
+import ./rules/samples { solution }
 
 with test_tabs
 
@@ -103,6 +104,36 @@ test "at a dead end, a hint unpicks the mistake and not the good diamond after i
   tab.click("Undo")
   expect verdict(tab)[0] == "Dead end" and tab.count(css(".unpicked")) == 0
   expect tally(tab) == "1 dead end · 1 hint"
+}
+
+test "a dead end is counted once through Undo, Redo and a reload, and costs the star" {
+  tab = open_tab("/")
+  click(tab, 12.9, 8.0)
+  for button in ["Undo", "Redo"] { tab.click(button) }
+  tab.reload()
+  expect verdict(tab)[0] == "Dead end" and tally(tab) == "1 dead end · 0 hints"
+  click(tab, 12.9, 8.0)
+  sew_by_hand(tab, solution(:left_cuff))
+  expect verdict(tab)[0] == "Finished!" and tab.count(css(".star")) == 0
+  expect tab.texts(css(".score")) == ["1 of 10 panels sewn · 0 stars"]
+
+  for button in ["Start over", "Unpick it all"] { tab.click(button) }
+  sew_by_hand(tab, solution(:left_cuff))
+  expect verdict(tab)[0] == "Finished, with a star!" and tab.count(css(".star")) == 1
+  expect tab.texts(css(".score")) == ["1 of 10 panels sewn · 1 star"]
+}
+
+test "a hint's marks go with a change of panel, a fresh start or another tab's move" {
+  tab = open_tab("/")
+  tab.click("Hint")
+  expect tab.count(css(".hinted")) == 1
+  match each(0..3) {
+    0 => tab.click("Collar")
+    1 => for button in ["Start over", "Unpick it all"] { tab.click(button) }
+    else => open_tab("/").click("Hint")
+  }
+
+  expect tab.count(css(".hinted")) == 0
 }
 
 test "undo and redo step through the moves, and a new move ends the redoing" {

@@ -46,11 +46,18 @@ pub live shaded_pocket = match @outlook {
   else => none
 }
 
+// A hint's marks and words never outlast the panel that it left.
+tested claim match @latest_hint {
+  some(:sewed(diamond, _)) => not @is_dead_end and @panel.diamonds.last() == diamond
+  some(:unpicked(removed)) => not @is_dead_end and removed.all(diamond => @panel.fits(diamond))
+  none => true
+}
+
 pub fn open(chosen: Piece) {
   @wants_whole_coat = false
   if chosen == @piece { return }
   @piece = chosen
-  @saved.change(it => it.last_opened = chosen)
+  keep_last_opened(chosen)
   forget_moves()
 }
 
@@ -84,6 +91,8 @@ pub fn show_whole_coat() {
   @wants_whole_coat = true
   @wants_flat = false
 }
+
+fn keep_last_opened(chosen: Piece) { @saved.change(it => it.last_opened = chosen) }
 
 fn keep(changed: Work) {
   current = @piece

@@ -5,6 +5,7 @@ import ./rules/grid { Diamond }
 import ./rules/pieces { Piece }
 import ./rules/progress { Progress }
 import ./rules/samples { saved_work, solution }
+import ./shapes/plane
 
 // Row 12.5 is halfway down row 12, and column 7.5 is on the side between columns 7 and 8.
 pub fn point(tab: BrowserTab, row: F64, column: F64) {
@@ -15,6 +16,13 @@ pub fn click(tab: BrowserTab, row: F64, column: F64) {
   point(tab, row, column)
   tab.pointer_down()
   tab.pointer_up()
+}
+
+pub fn sew_by_hand(tab: BrowserTab, diamonds: [Diamond]) {
+  for diamond in diamonds {
+    spot = plane.center(diamond.up).toward(plane.middle(diamond), 0.7)
+    click(tab, spot.y / 34.641, spot.x / 20.0)
+  }
 }
 
 // How many diamonds lean left, stand upright and lean right.

@@ -15,6 +15,8 @@ pub proof fn survives_a_reload(progress: Progress) {
 pub fn Progress.work(self, piece: Piece) -> Work { @works.get(piece) else Work() }
 
 pub fn Progress.finished(self) -> List<Piece> {
+  claim every piece: Piece { result.has(piece) == @work(piece).panel(piece).is_finished() }
+
   Piece.all.filter(piece => @work(piece).panel(piece).is_finished())
 }
 
