@@ -7,7 +7,7 @@ pub type Panel { pub readonly cloth: Set<Triangle>, pub readonly diamonds: List<
   claim lie_flat(@diamonds, @cloth)
 
 // No diamond hangs off the cloth, and no two overlap.
-spec fn lie_flat(diamonds: [Diamond], cloth: Set<Triangle>) -> Bool {
+pub spec fn lie_flat(diamonds: [Diamond], cloth: Set<Triangle>) -> Bool {
   are_on_cloth = every diamond in diamonds { cloth.has(diamond.up) and cloth.has(diamond.down) }
   are_on_cloth and every later in 0..diamonds.size {
     every earlier in 0..later { not diamonds[earlier].overlaps(diamonds[later]) }
@@ -21,6 +21,10 @@ pub fn Panel.sewn(take cloth: Set<Triangle>, diamonds: [Diamond]) -> Panel {
   // So a panel that's rebuilt from its own diamonds, as a saved one is, comes back the same.
   claim identical(result.cloth, old cloth)
   claim if lie_flat(diamonds, old cloth) { result.diamonds == diamonds }
+
+  // It adds none of its own, and leaves out none that would still fit.
+  claim every diamond in result.diamonds { diamonds.has(diamond) }
+  claim every diamond in diamonds { not result.fits(diamond) }
 
   var panel = Panel(cloth)
   for diamond in diamonds { _ = panel.sew(diamond) }

@@ -73,6 +73,13 @@ pub fn played(piece: Piece, seed: u32, eyesight: Int) -> Panel {
   panel
 }
 
+// One of the many ways to finish the piece.
+pub fn finished(piece: Piece, seed: u32) -> Panel {
+  panel = played(piece, seed, Int.max_value())
+  expect panel.is_finished()
+  panel
+}
+
 // A piece on which the player has gone on past a dead end, and may have made several more.
 pub fn muddled(piece: Piece, seed: u32) -> Panel {
   var panel = played(piece, seed, 2)

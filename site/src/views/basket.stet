@@ -1,8 +1,7 @@
 // The three kinds of diamond, and how many of each the panel takes.
 import ../game
-import ../rules/grid { Diamond, Lean }
-import ../rules/outlook { survey }
-import ../rules/panel { Panel }
+import ../rules/colors { count, sample_finish }
+import ../rules/grid { Lean }
 import ./cloth { Swatch }
 
 table color_name(lean: Lean) -> Str {
@@ -12,13 +11,7 @@ table color_name(lean: Lean) -> Str {
 }
 
 pub view Basket() {
-  // Each kind of diamond is a different step from an upward triangle to a downward one. The cloth
-  // alone fixes the sum of those steps, so every way of finishing takes the same numbers.
-  live any_finish = if survey(Panel(game.cut.cloth)) is :open(rest) {
-    rest
-  } else {
-    List<Diamond>()
-  }
+  live any_finish = sample_finish(game.piece).diamonds
 
   <section class="basket" aria-label="Diamonds">
     <ul>
@@ -31,8 +24,4 @@ pub view Basket() {
     </ul>
     <p>"However you finish this panel, it takes exactly that many of each."</p>
   </section>
-}
-
-fn count(diamonds: [Diamond], lean: Lean) -> Int {
-  diamonds.count(diamond => diamond.lean() == lean)
 }

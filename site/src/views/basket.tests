@@ -1,8 +1,11 @@
 import random
 import test_tabs { css, open_tab }
+import ../player { open_at, sewn }
+import ../rules/grid { Diamond }
 import ../rules/hint { take_hint }
+import ../rules/panel { Panel }
 import ../rules/pieces { Piece }
-import ../rules/samples { solution }
+import ../rules/samples { finished, solution }
 
 // Row by row, the left cuff's upward triangles outnumber the downward ones by 0, 1, 1, 0, 0, -1 and
 // -1. So 0, 1, 2, 2, 2 and 1 upright diamonds cross the lines between its rows. Its downward
@@ -23,4 +26,14 @@ test "different ways of finishing take the same numbers of each color" {
   for lean in Lean.all {
     expect count(panel.diamonds, lean) == count(solution(:left_cuff), lean)
   }
+}
+
+test "on every piece, the basket is used up exactly by some other way of finishing" with test_tabs {
+  piece = Piece.all[each(0..Piece.all.size)]
+  diamonds = finished(piece, 1).diamonds
+  expect Set.of(diamonds) != Set.of(solution(piece))
+  tab = open_at(piece, diamonds)
+  [teal, crimson, gold] = sewn(tab) else panic("there are three colors")
+  expect tab.texts(css(".basket li"))
+    == ["{teal} of {teal} teal", "{crimson} of {crimson} crimson", "{gold} of {gold} gold"]
 }
