@@ -1,5 +1,5 @@
-import ../rules/pieces { Piece }
-import ../rules/samples { diamond, solution }
+import ../rules/pieces { Piece, whole_coat }
+import ../rules/samples { diamond, finished, solution }
 
 test "a button is one whole cube" {
   faces = stack(covering(Cut.from_chart(0, 0, "ooo\noOo"), []))
@@ -23,4 +23,31 @@ test "the whole coat rises as one surface, with no tear" {
   vertices = Set.of(surface.flat_map(face => face.vertices()))
   expect surface.size == loose.size
   expect Set.of(vertices.map(vertex => vertex.shadow())).size == vertices.size
+}
+
+test "however the pieces are finished, each rises whole, and so does the coat" (seed: u32) {
+  var all_sewn = List<Diamond>()
+  for piece in Piece.all {
+    sewn = finished(piece, seed).diamonds
+    expect_to_rise_whole(piece.cut(), sewn)
+    all_sewn.extend(sewn)
+  }
+
+  expect_to_rise_whole(whole_coat, all_sewn)
+}
+
+// Each diamond has one face that lies on it, and each corner of the cloth has one vertex.
+fn expect_to_rise_whole(cut: Cut, sewn: [Diamond]) {
+  surface = stack(covering(cut, sewn)).filter(face => face.fabric != :footing)
+  diamonds = sewn + cut.patches + cut.buttons.flat_map(button => button.diamonds())
+  shadows = surface.map(face => in_order(face.vertices().map(vertex => vertex.shadow())))
+  places = diamonds.map(it => in_order(plane.corners(it.up) + plane.corners(it.down)))
+  expect shadows.sorted() == places.sorted()
+
+  vertices = Set.of(surface.flat_map(face => face.vertices()))
+  expect vertices.size == Set.of(cut.extent().flat_map(plane.corners)).size
+}
+
+fn in_order(corners: [Corner]) -> List<(Int, Int)> {
+  Set.of(corners).map(corner => (corner.row, corner.column)).sorted()
 }
