@@ -56,10 +56,11 @@ pub fn Button.diamonds(self) -> List<Diamond> {
   ]
 }
 
+pub fn Cut.pearls(self) -> List<Diamond> { @buttons.flat_map(button => button.diamonds()) }
+
 // Every triangle of the panel, including those under its patches and buttons.
 pub fn Cut.extent(self) -> List<Triangle> {
-  taken = @patches + @buttons.flat_map(button => button.diamonds())
-  @cloth.keys() + taken.flat_map(diamond => [diamond.up, diamond.down])
+  @cloth.keys() + (@patches + @pearls()).flat_map(diamond => [diamond.up, diamond.down])
 }
 
 pub fn diamond_at(row: Int, column: Int, lean: Lean) -> Diamond {

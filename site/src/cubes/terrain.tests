@@ -1,0 +1,23 @@
+import ../rules/outlook { survey }
+import ../rules/pieces { Piece, whole_coat }
+import ../shapes/plane
+
+fn sample_of(cut: Cut) -> (Panel, List<Vertex>) {
+  :open(sewn) = survey(Panel(cut.cloth)) else panic("the cut can't be finished")
+  surface = stack(covering(cut, sewn)).filter(face => face.fabric != :footing)
+  (Panel.sewn(cut.cloth, sewn), Set.of(surface.flat_map(face => face.vertices())).keys())
+}
+
+test "the proof that no finish tears applies to each piece, and to the whole coat" {
+  for cut in Piece.all.map(piece => piece.cut()) + [whole_coat] {
+    (sample, vertices) = sample_of(cut)
+    claim is_witness(cut, sample, vertices)
+  }
+}
+
+test "it doesn't apply to a ring round a triangular hole, which is an endless staircase" {
+  cut = Cut.from_chart(0, 0, "  ^v^\n ^v v^\n v^v^v")
+  (sample, vertices) = sample_of(cut)
+  expect vertices.size > Set.of(cut.extent().flat_map(plane.corners)).size
+  claim not is_witness(cut, sample, vertices)
+}
