@@ -17,7 +17,16 @@ pub fn Progress.work(self, piece: Piece) -> Work { @works.get(piece) else Work()
 pub fn Progress.finished(self) -> List<Piece> {
   claim every piece: Piece { result.has(piece) == @work(piece).panel(piece).is_finished() }
 
-  Piece.all.filter(piece => @work(piece).panel(piece).is_finished())
+  var done = List<Piece>()
+  for index, piece in Piece.all {
+    invariant every other: Piece {
+      done.has(other) == (Int(other) < index and @work(other).panel(other).is_finished())
+    }
+
+    if @work(piece).panel(piece).is_finished() { done.push(piece) }
+  }
+
+  done
 }
 
 // The work on all the pieces, added together.
