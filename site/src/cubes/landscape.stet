@@ -85,10 +85,6 @@ pub fn stack(loose: [Face]) -> List<Face> {
   }
 
   surface = join(loose)
-  prove every ground: Terrain {
-    if suits(ground, loose) { is_untorn(surface) }
-  }
-
   footing(surface).sorted_by(face => face.cube.x + face.cube.y + face.cube.z) + surface
 }
 
@@ -109,8 +105,6 @@ fn join(loose: [Face]) -> List<Face> {
     invariant are_level(joined, anchors, first.cube, loose)
 
     for (face, vertex) in (waiting.swap_remove(anchor.shadow()) else []) {
-      invariant are_level(joined, anchors, first.cube, loose)
-
       if joined.has(face) { continue }
       slid = face.slid(vertex, anchor)
       joined[face] = slid

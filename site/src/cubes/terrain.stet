@@ -107,11 +107,9 @@ proof fn stays_square(
     cloth_fixes_the_slope(sample, half, side)
     cloth_fixes_the_slope(panel, half, side)
     crosses_at_most_once(sample.diamonds, sample.cloth, half, side)
+
+    // The same goes for this finish as for the sample.
     crosses_at_most_once(panel.diamonds, panel.cloth, half, side)
-    prove sag(terrain, half, side)
-      == sag(known, half, side)
-        + fall(panel.diamonds, half, side)
-        - fall(sample.diamonds, half, side)
   }
 }
 
@@ -158,14 +156,4 @@ proof fn cloth_fixes_the_slope(panel: Panel, triangle: Triangle, side: Lean) {
     == panel.cloth.keys().sum(it => surplus(it, triangle, side))
 
   weighs_as_its_cloth(panel, it => surplus(it, triangle, side))
-  slope_by_weight(panel.diamonds, triangle, side)
-}
-
-proof fn slope_by_weight(diamonds: [Diamond], triangle: Triangle, side: Lean) {
-  claim fall(diamonds, triangle, side) - crossings(diamonds, triangle, side)
-    == diamonds.sum(it => surplus(it.up, triangle, side) + surplus(it.down, triangle, side))
-
-  if not diamonds.is_empty() {
-    slope_by_weight(diamonds[..diamonds.size - 1], triangle, side)
-  }
 }

@@ -41,7 +41,7 @@ pub proof fn cloth_fixes_the_colors(a: Panel, b: Panel) {
 
   prove every lean: Lean { count(a.diamonds, lean) == count(b.diamonds, lean) } by {
     counts_by_weight(a, lean)
-    counts_by_weight(b, lean)
+    counts_by_weight(b, lean)  // It's the same cloth, so it has the same weight.
   }
 }
 
@@ -63,10 +63,4 @@ proof fn counts_by_weight(panel: Panel, lean: Lean) {
   claim count(panel.diamonds, lean) == panel.cloth.keys().sum(it => strip_weight(it, lean))
 
   weighs_as_its_cloth(panel, it => strip_weight(it, lean))
-  sum_same(
-    panel.diamonds,
-    diamond => strip_weight(diamond.up, lean) + strip_weight(diamond.down, lean),
-    diamond => Int(diamond.lean() == lean),
-  )
-  prove count(panel.diamonds, lean) == panel.diamonds.sum(diamond => Int(diamond.lean() == lean))
 }

@@ -134,6 +134,7 @@ proof fn part_is_no_larger(part: Set<Triangle>, whole: Set<Triangle>) {
   require every triangle in part { whole.has(triangle) }
   claim part.size <= whole.size
 
+  // Each triangle of the part has a place of its own in the whole.
   pigeonhole(part.keys(), triangle => triangle, whole.keys())
 }
 

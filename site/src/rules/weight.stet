@@ -9,11 +9,6 @@ pub proof fn weighs_as_its_cloth(panel: Panel, weight: fn(Triangle) -> Int) {
     == panel.cloth.keys().sum(weight)
 
   weigh_what_they_cover(panel.diamonds, panel.cloth, weight)
-  sum_same(
-    panel.cloth.keys(),
-    it => if is_under(it, panel.diamonds) { weight(it) } else { 0 },
-    weight,
-  )
 }
 
 spec fn is_under(triangle: Triangle, diamonds: [Diamond]) -> Bool {

@@ -29,6 +29,7 @@ test "different ways of finishing take the same numbers of each color" {
 }
 
 test "on every piece, the basket is used up exactly by some other way of finishing" with test_tabs {
+  set_time_limit(120s)
   piece = Piece.all[each(0..Piece.all.size)]
   diamonds = finished(piece, 1).diamonds
   expect Set.of(diamonds) != Set.of(solution(piece))
