@@ -21,31 +21,64 @@ It's written in Stet, whose pages are experimental. It has been tried only in Ch
   free neighbors in white. There's always one white too few. A drag stops at a dead end.
 - **A hint** (H) sews one diamond. At a dead end it unpicks those that are in the way instead.
 - **A star** goes to a panel that's finished with no dead end and no hint. Undo doesn't take back
-  those counts. Start over does, and can't be undone.
+  those counts. Start over does, and can't be undone. Coming back to a dead end by Undo or Redo
+  doesn't count it again.
 - **Pick any panel** from the small coat. They're numbered roughly from easy to hard. Your work is
-  saved in the browser, but Undo lasts only while a panel stays open.
+  saved in the browser, but Undo lasts only while a panel stays open. Tabs share the work,
+  though if two of them save within a few milliseconds, one move may be lost.
+- **A save that's been edited** keeps the diamonds that fit. A count below 0 or above 4,294,967,295,
+  where counting stops, is read as 1, so it earns no star. A dead end that it left uncounted is
+  counted if a move ends there. Nothing stops an edit from setting the counts to 0.
 
 ## The rules that it keeps
 
 These are proved for any cloth, and not just for the ten panels. The files are in site/src/rules.
+"Always" means short of running out of stack or memory.
 
 | What's proved | Where |
 |-|-|
 | Each diamond covers exactly one upward and one downward triangle, which share a side. | grid.stet |
 | No sewn diamond overlaps another, or hangs off the cloth. | panel.stet |
 | A dead end always comes with a set of free triangles and exactly their free neighbors, of which there's one too few. | outlook.stet |
-| The check always gives an answer, short of running out of stack or memory. It finds a dead end if, and only if, no way of sewing could finish the panel. | outlook.stet, pocket.stet |
-| A hint always leaves the panel possible to finish, and unpicks only at a dead end. There's always a hint, unless the panel is finished or its bare cloth never could be. | hint.stet |
+| The check always gives an answer. It finds a dead end if, and only if, no way of sewing could finish the panel. | outlook.stet, pocket.stet |
+| A hint leaves the panel possible to finish. There's always a hint, unless the panel is finished or its bare cloth never could be. | hint.stet |
+| A hint unpicks only at a dead end, and only diamonds that couldn't be put back. It names exactly those. | hint.stet |
+| A hint that sews gives a true reason: one of its triangles had no other free neighbor, or else every free triangle had a choice. | hint.stet |
+| Every way of finishing a panel takes the same number of each color. | colors.stet |
+
+These are proved of the page's own moves, on each of the ten panels and whatever was saved.
+
+| What's proved | Where |
+|-|-|
+| A move always ends without a panic. Sewing or unpicking changes just that diamond, and is refused only if it doesn't fit or isn't there. | work.stet |
+| Hint works on any unfinished panel, and its rules hold of the panel that's rebuilt from the saved work. | work.stet |
+| Undo brings back exactly the diamonds from before the last move, and Redo those from after it. | work.stet |
+| Each hint is counted once, and so is each stitch that turns an open panel into a dead end. No move lowers a count. | work.stet |
+| A move costs the star if, and only if, it takes a hint or leaves the panel at a dead end. | work.stet |
+| The text that's saved reads back as the same diamonds and counts. | progress.stet |
+
+**No way of finishing tears the cubes.** That's proved, in site/src/cubes/terrain.stet, for any cut
+that has one finish with no tear. A test supplies that one for each panel and for the whole coat.
+The proof takes it that building the cubes ends without a panic, and doesn't say that every diamond
+gets a face. Both are tested on random finishes.
+
+These are checked as the page is built:
+
+- Each of the ten panels can be finished. A chart that can't be stops the build.
+- No handler saves work except by a move or by Start over (the claims in app.stet).
 
 These are only tested:
 
-- Each of the ten panels can be finished, and no cloth lies under a patch, a button or another panel.
-- No smaller part of a trouble spot is short of neighbors. A smaller spot may exist elsewhere.
-- A hint unpicks no diamond that could be put back, and gives the right reason for one that it sews.
-- Every way of finishing a panel takes the same number of each color.
-- The cubes join without a tear, and match the diamonds before they tilt.
-- The page itself: that it draws and says what the rules found, and its gestures, keys, counts,
-  stars, Undo and saving.
+- game.stet, where the proofs stop: that it passes the open panel's work to a move, saves what comes
+  back, and clears Undo and a hint's marks when it should. The browser's storage is only tested too.
+- Undo and Redo over several steps.
+- No cloth lies under a patch, a button or another panel.
+- No smaller part of a trouble spot is short of neighbors, which is tested on all ten panels, with
+  spots of up to 26 triangles. A smaller spot may exist elsewhere.
+- When a hint has to choose which diamonds to unpick, it keeps the older ones.
+- The cubes match the diamonds before they tilt.
+- The page itself: that it draws and says what the rules found, that it adds up the coat's counts
+  and stars, and its buttons, gestures and keys.
 
 ## The code
 
