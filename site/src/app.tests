@@ -1,5 +1,7 @@
 import test_tabs { css, open_tab }
-import ./player { click, finish_by_hints, point, sew_by_hand, sewn, tally, verdict }
+import ./player {
+  click, finish_by_hints, point, progress_with, save_unheard, sew_by_hand, sewn, tally, verdict,
+}
 import ./rules/samples { solution }
 
 with test_tabs
@@ -156,6 +158,20 @@ test "starting over asks first, and then clears the diamonds and the tally" {
   expect sewn(tab) == [0, 0, 0]
     and tally(tab) == "0 dead ends · 0 hints"
     and tab.is_disabled("Undo")
+}
+
+test "starting over asks even if the panel looks bare, since Redo or another tab may have work" {
+  tab = open_tab("/")
+  for button in ["Hint", "Undo", "Start over"] { tab.click(button) }
+  expect tab.is_visible("Unpick it all")
+  for button in ["Cancel", "Redo"] { tab.click(button) }
+  expect sewn(tab) == [1, 0, 0]
+
+  tab.click("Undo")
+  save_unheard(tab, progress_with([:left_cuff]))
+  for button in ["Start over", "Cancel"] { tab.click(button) }
+  tab.reload()
+  expect verdict(tab)[0] == "Finished, with a star!"
 }
 
 test "the shortcuts take a hint, undo, redo and shade a dead end" {

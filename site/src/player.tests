@@ -50,6 +50,11 @@ pub fn open_with(saved: Progress) -> BrowserTab {
   tab
 }
 
+// Another tab saves this, and the news hasn't yet reached this one.
+pub fn save_unheard(tab: BrowserTab, saved: Progress) {
+  tab.store(:local, "harlequin-coat", json.encode(saved), is_heard: false)
+}
+
 pub fn open_with_finished(pieces: [Piece]) -> BrowserTab { open_with(progress_with(pieces)) }
 
 pub fn open_at(piece: Piece, diamonds: [Diamond]) -> BrowserTab {

@@ -1,7 +1,6 @@
-import json
 import test_tabs { css, open_tab }
 import ../player {
-  finish_by_hints, open_with, open_with_finished, progress_with, sewn, tally, verdict,
+  finish_by_hints, open_with, open_with_finished, progress_with, save_unheard, sewn, tally, verdict,
 }
 import ../rules/samples { saved_work, solution }
 import ../rules/work { Count }
@@ -86,7 +85,7 @@ test "a tab that hasn't yet heard of another's move doesn't erase its diamonds o
   tab.click("Hint")
   var saved = progress_with([])
   saved.works[:left_cuff] = saved_work(solution(:left_cuff)[..5], dead_ends: 2, hints: 3)
-  tab.store(:local, "harlequin-coat", json.encode(saved), is_heard: false)
+  save_unheard(tab, saved)
   tab.click(button)
   expect sewn(tab).sum() == sewn_after and tally(tab) == shown
   tab.reload()
