@@ -18,6 +18,9 @@ claim never uses Storage.set except [game.keep, game.keep_last_opened]
 claim never uses game.keep except [game.play, game.start_over]
 claim never uses game.start_over except [tools.start_over]
 
+// Starting over can't be undone, so the player has always agreed to it.
+claim before game.start_over() { dialog.confirm returned true }
+
 view Page() {
   var keys = shortcuts.Listener()
   var shows_help = false
