@@ -34,13 +34,12 @@ pub view Tools() {
 }
 
 fn start_over() {
-  is_sure = game.panel.diamonds.is_empty()
-    or await dialog.confirm(
-      "Start this panel over?",
-      detail: "Its diamonds are unpicked, and its dead ends and hints are forgotten.",
-      accept: "Unpick it all",
-      is_destructive: true,
-    )
+  is_sure = await dialog.confirm(
+    "Start this panel over?",
+    detail: "Its diamonds are unpicked for good, and its dead ends and hints are forgotten.",
+    accept: "Unpick it all",
+    is_destructive: true,
+  )
 
   if is_sure { game.start_over() }
 }
