@@ -49,6 +49,15 @@ test "two tabs sew by turns, and neither loses or undoes the other's work" {
   expect second.count(css(".piece .silk")) == 4
 }
 
+test "Undo and Redo outlast what another tab does on another panel" {
+  (first, second) = (open_tab("/"), open_tab("/"))
+  for button in ["Hint", "Hint", "Undo"] { first.click(button) }
+  for button in ["Collar", "Hint"] { second.click(button) }
+  expect first.is_enabled("Undo") and first.is_enabled("Redo")
+  first.click("Redo")
+  expect sewn(first).sum() == 2 and sewn(second).sum() == 1
+}
+
 test "the game goes on when what's saved is nonsense, or nothing can be saved" {
   tab = open_tab("/")
   tab.store(:local, "harlequin-coat", "moths")
