@@ -9,14 +9,16 @@ import ./rules/pieces { Piece }
 import ./rules/progress { Progress }
 import ./rules/work { Move, Work }
 
-// Undo would wipe out what another tab has sewn, so a change from there ends the history.
-live saved = storage.slot("harlequin-coat", Progress {}, on.outside_change: forget_moves())
+live saved = storage.slot("harlequin-coat", Progress {}, on.outside_change: catch_up())
 
 pub var piece: Piece = @saved.value.last_opened
 
 // This is none once any other move has followed the hint.
 pub var latest_hint: Hint? = none
 var history = History<List<Diamond>>.new()
+
+// The work that the history leads up to.
+var last_seen: Work = @saved.value.work(@piece)
 var wants_trouble_shown = false
 var wants_flat = false
 var wants_whole_coat = true
@@ -97,10 +99,17 @@ fn keep_last_opened(chosen: Piece) { @saved.change(it => it.last_opened = chosen
 fn keep(changed: Work) {
   current = @piece
   @saved.change(it => it.works[current] = copy changed)
+  @last_seen = changed
+}
+
+// Undo would wipe out what another tab has sewn on this panel, so that ends the history.
+fn catch_up() {
+  if @work != @last_seen { forget_moves() }
 }
 
 fn forget_moves() {
   @history.clear()
+  @last_seen = @work
   @wants_flat = false
   @latest_hint = none
   @wants_trouble_shown = false
