@@ -1,9 +1,13 @@
+import random
 import test_tabs { BrowserTab, css, open_tab }
 import ./player { sewn, tally }
 
-type Deed = hint | undo | redo | start_over | open(is_collar: Bool) | reload
-data Turn { is_first_tab: Bool, deed: Deed }
-type Turns = List<Turn> where it.size <= 20
+with test_tabs
+
+type Deed = hint | undo | redo | start_over | change_panel | reload
+
+// Moves come up more often than the rest, so that there's a history to lose.
+const deeds: List<Deed> = Deed.all + [Deed.hint, :hint, :undo, :undo, :redo]
 
 // With only hints to sew them, a panel's diamonds are known by their number.
 data Sewing { diamonds: Int = 0, hints: Int = 0 }
@@ -36,10 +40,10 @@ fn Seat.act(edit self, deed: Deed, edit sewing: Sewing, edit was_collar_last: Bo
       sewing = Sewing {}
       self = @at(@is_collar)
     }
-    :open(is_collar) if is_collar != @is_collar => {
-      @tab.click(title(is_collar))
-      was_collar_last = is_collar
-      self = @at(is_collar)
+    :change_panel => {
+      was_collar_last = not @is_collar
+      @tab.click(title(was_collar_last))
+      self = @at(was_collar_last)
     }
     :reload => {
       @tab.reload()
@@ -49,17 +53,16 @@ fn Seat.act(edit self, deed: Deed, edit sewing: Sewing, edit was_collar_last: Bo
   }
 }
 
-test "two tabs share all their work, and each keeps Undo until the other changes its panel" (
-  turns: Turns,
-) with test_tabs {
+test "two tabs share all their work, and each keeps Undo until the other changes its panel" {
   set_time_limit(120s)
   var seats = [Seat { tab: open_tab("/") }, Seat { tab: open_tab("/") }]
-  var sewings = [Sewing {}, Sewing {}], was_collar_last = false
-  for turn in turns {
-    (mine, other) = if turn.is_first_tab { (0, 1) } else { (1, 0) }
+  var sewings = [Sewing {}, Sewing {}], was_collar_last = false, rng = random.new(each(0..4))
+  for _ in 0..50 {
+    (mine, deed) = (rng.below(2), deeds[rng.below(deeds.size)])
+    other = 1 - mine
     is_collar = seats[mine].is_collar
     before = sewings[Int(is_collar)]
-    seats[mine].act(turn.deed, edit sewings[Int(is_collar)], edit was_collar_last)
+    seats[mine].act(deed, edit sewings[Int(is_collar)], edit was_collar_last)
     if seats[other].is_collar == is_collar and sewings[Int(is_collar)] != before {
       seats[other] = seats[other].at(is_collar)
     }
