@@ -43,9 +43,11 @@ pub fn progress_with(pieces: [Piece]) -> Progress {
   Progress { works: Map.of(pieces, piece => (piece, saved_work(solution(piece)))) }
 }
 
-pub fn open_with(saved: Progress) -> BrowserTab {
+pub fn open_with(saved: Progress) -> BrowserTab { open_with_text(json.encode(saved)) }
+
+pub fn open_with_text(saved: Str) -> BrowserTab {
   tab = open_tab("/")
-  tab.store(:local, "harlequin-coat", json.encode(saved))
+  tab.store(:local, "harlequin-coat", saved)
   tab.reload()
   tab
 }

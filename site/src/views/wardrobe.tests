@@ -1,6 +1,8 @@
+import json
 import test_tabs { css, open_tab }
 import ../player {
-  finish_by_hints, open_with, open_with_finished, progress_with, save_unheard, sewn, tally, verdict,
+  finish_by_hints, open_with, open_with_finished, open_with_text, progress_with, save_unheard, sewn,
+  tally, verdict,
 }
 import ../rules/samples { saved_work, solution }
 import ../rules/work { Count }
@@ -76,6 +78,20 @@ test "an impossible count in a save isn't shown, earns no star and loses no sewi
   tab = open_with(saved)
   expect tally(tab) == shown and verdict(tab)[0] == "Finished!"
   expect tab.texts(css(".score")) == ["2 of 10 panels sewn · 1 star"]
+}
+
+test "a flaw in one part of a save loses only that part, and the next move keeps the rest" {
+  (sound, flawed, score) = each(
+    (`"row":12,"column":8`, `"row":12,"column":9`, "2 of 10 panels sewn · 2 stars"),
+    (`"hints":0`, `"hints":99999999999999999999`, "3 of 10 panels sewn · 0 stars"),
+    (`"waist"`, `"hat"`, "2 of 10 panels sewn · 2 stars"),
+  )
+  text = json.encode(progress_with([:left_cuff, :collar, :waist]))
+  tab = open_with_text(text.replace(sound, flawed))
+  expect tab.texts(css(".score")) == [score]
+  for button in ["Left tail", "Hint"] { tab.click(button) }
+  tab.reload()
+  expect tab.texts(css(".score")) == [score]
 }
 
 test "a hint can't bring a saved count round to none, or overflow it" {
