@@ -7,9 +7,11 @@ import ./work { Work }
 pub data Progress { last_opened: Piece = :left_cuff, works: Map<Piece, Work> = Map() }
 Progress is Json
 
+pub fn Progress.from_save(text: Str) -> Progress? { json.try_decode<Progress>(text) }
+
 // A reload reads back just what was saved.
 pub proof fn survives_a_reload(progress: Progress) {
-  claim json.try_decode<Progress>(json.encode(progress)) == progress
+  claim Progress.from_save(json.encode(progress)) == progress
 }
 
 pub fn Progress.work(self, piece: Piece) -> Work { @works.get(piece) else Work() }

@@ -1,5 +1,51 @@
+import ./samples { saved_work, solution }
+
 test "the next piece skips those that are finished, and goes round" {
   expect next_piece(:right_cuff, [:right_cuff, :collar]) == some(:left_front)
   expect next_piece(:right_tail, [:left_cuff, :right_tail]) == some(:right_cuff)
   expect next_piece(:waist, Piece.all) is none
+}
+
+// None of these is a piece, a diamond or a count.
+const junk: List<Text> = [
+  "null",
+  "true",
+  "1.5",
+  "1e30",
+  "-99999999999999999999",
+  `"hat"`,
+  "[]",
+  `{}`,
+  `["hat",{}]`,
+  `{"up":{"row":0,"column":0},"down":{"row":0,"column":3}}`,
+  `{"up":{"row":256,"column":0},"down":{"row":256,"column":1}}`,
+]
+
+type Part = last_opened | name | work | diamonds | diamond(place: u8) | dead_ends | hints
+
+test "junk in any one part of a save costs just that part" (piece: Piece, part: Part, pick: u8) {
+  // No two counts are alike, so that each can be found in the text.
+  works = Map.of(Piece.all, it => {
+    (it, saved_work(solution(it), dead_ends: 10 + Int(it), hints: 20 + Int(it)))
+  })
+
+  var expected = Progress { last_opened: :waist, works }
+  text = json.encode(expected)
+  var diamonds = solution(piece), dead_ends = 10 + Int(piece), hints = 20 + Int(piece)
+  (lead, sound) = match part {
+    :last_opened => (`"last_opened":`, json.encode(replace(edit expected.last_opened, :left_cuff)))
+    :name => ("[", json.encode(piece))
+    :work => ("", json.encode(works[piece]))
+    :diamonds => ("", json.encode(replace(edit diamonds, [])))
+    :diamond(place) => ("", json.encode(diamonds.remove(Int(place) % diamonds.size)))
+    :dead_ends => (`"dead_ends":`, json.encode(replace(edit dead_ends, 1)))
+    :hints => (`"hints":`, json.encode(replace(edit hints, 1)))
+  }
+
+  expected.works[piece] = saved_work(diamonds, dead_ends: dead_ends, hints: hints)
+  if part is :name | :work { _ = expected.works.swap_remove(piece) }
+  damaged = text.replace(lead + sound, lead + junk[Int(pick) % junk.size])
+  found = Progress.from_save(damaged)
+  expect damaged != text and found?.last_opened == expected.last_opened
+  for other in Piece.all { expect found?.work(other) == expected.work(other) }
 }
