@@ -7,7 +7,26 @@ import ./work { Work }
 pub data Progress { last_opened: Piece = :left_cuff, works: Map<Piece, Work> = Map() }
 Progress is Json
 
-pub fn Progress.from_save(text: Str) -> Progress? { json.try_decode<Progress>(text) }
+// Returns none only if the text isn't JSON.
+pub fn Progress.from_save(text: Str) -> Progress? {
+  if json.try_decode<Progress>(text) is some(sound) { return sound }
+  damaged = json.parse(text) catch _ { return none }
+  Progress.rescued(damaged.root())
+}
+
+// Keeps each part that can be read, so that one flaw doesn't lose the whole coat.
+fn Progress.rescued(saved: json.Node) -> Progress {
+  var progress = Progress {}
+  if piece_named(saved.at("last_opened")) is some(piece) { progress.last_opened = piece }
+  for entry in saved.at("works").as_list() else json.no_items {
+    piece = piece_named(entry.item(0)) else continue
+    progress.works[piece] = Work.rescued(entry.item(1))
+  }
+
+  progress
+}
+
+fn piece_named(name: json.Node) -> Piece? { json.try_decode<Piece>(name.json()) }
 
 // A reload reads back just what was saved.
 pub proof fn survives_a_reload(progress: Progress) {

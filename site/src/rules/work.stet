@@ -11,6 +11,9 @@ import ./pieces { Piece }
 // Play can't come near this type's limit, and the counts of all the pieces add up in an Int.
 pub type Count = u32
 
+// What an impossible count in a save is read as. Reading it as none would give a star for it.
+const impossible_count = 1
+
 pub type Work { diamonds: List<Diamond> = [], saved_dead_ends: Int = 0, saved_hints: Int = 0 }
   // Nothing lowers a count, so a star that's lost stays lost. Starting over takes a new Work.
   claim every method {
@@ -25,6 +28,21 @@ pub Work is Json {
 
 pub fn Work.new() -> Work { Work {} }
 
+// What's left of work whose saved text may be damaged.
+pub fn Work.rescued(saved: json.Node) -> Work {
+  listed = saved.at("diamonds").as_list() else json.no_items
+  Work {
+    diamonds: listed.filter_map(item => json.try_decode<Diamond>(item.json())),
+    saved_dead_ends: rescued_count(saved, "dead_ends"),
+    saved_hints: rescued_count(saved, "hints"),
+  }
+}
+
+fn rescued_count(saved: json.Node, name: Str) -> Int {
+  count = saved.get(name) else return 0
+  count.as_int() else impossible_count
+}
+
 // Saved text may have been edited, so each diamond is sewn afresh, and dropped if it doesn't fit.
 pub fn Work.panel(self, piece: Piece) -> Panel { Panel.sewn(piece.cut().cloth, @diamonds) }
 
@@ -32,12 +50,10 @@ pub fn Work.dead_ends(self) -> Count { count_from(@saved_dead_ends) }
 
 pub fn Work.hints(self) -> Count { count_from(@saved_hints) }
 
-// An impossible count is read as one. Refusing it would lose the whole saved coat, and reading it
-// as none would give a star for it.
 fn count_from(saved: Int) -> Count {
   claim (result == 0) == (saved == 0)
 
-  Count.of(saved) else 1
+  Count.of(saved) else impossible_count
 }
 
 pub fn Work.is_flawless(self) -> Bool { @dead_ends() == 0 and @hints() == 0 }
