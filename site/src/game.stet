@@ -9,7 +9,12 @@ import ./rules/pieces { Piece }
 import ./rules/progress { Progress }
 import ./rules/work { Move, Work }
 
-live saved = storage.slot("harlequin-coat", Progress {}, from_text: Progress.from_save, on.outside_change: catch_up())
+live saved = storage.slot(
+  "harlequin-coat",
+  Progress {},
+  from_text: Progress.from_save,
+  on.outside_change: catch_up(),
+)
 
 pub var piece: Piece = @saved.value.last_opened
 

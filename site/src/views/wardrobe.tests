@@ -20,6 +20,15 @@ test "each panel keeps its own work, through a change of panel and a reload" {
   expect sewn(tab) == [1, 0, 0]
 }
 
+// A test can't kill the browser, so this takes away the writes that a kill may lose.
+test "work outlasts a crash of the browser" {
+  tab = open_tab("/")
+  for button in ["Hint", "Hint"] { tab.click(button) }
+  for name in tab.stored_keys(:local) { tab.store(:local, name, none, is_heard: false) }
+  tab.reload()
+  expect sewn(tab).sum() == 2
+}
+
 test "Undo doesn't reach into another panel, but outlasts a press on the same one" {
   tab = open_tab("/")
   for button in ["Hint", "Left cuff"] { tab.click(button) }
