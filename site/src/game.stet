@@ -9,10 +9,14 @@ import ./rules/pieces { Piece }
 import ./rules/progress { Progress }
 import ./rules/work { Move, Work }
 
+// Earlier versions saved the coat in :local. It's carried on from there, until the first save here.
+var earlier_coat: Progress = read_earlier_coat() else Progress {}
+
 live saved = storage.slot(
   "harlequin-coat",
-  Progress {},
+  @earlier_coat,
   from_text: Progress.from_save,
+  area: :unsent,
   on.outside_change: catch_up(),
 )
 
@@ -97,6 +101,10 @@ pub fn toggle_tilt() { @wants_flat = not @wants_flat }
 pub fn show_whole_coat() {
   @wants_whole_coat = true
   @wants_flat = false
+}
+
+fn read_earlier_coat() -> Progress? {
+  Progress.from_save(try Storage.get(:local, "harlequin-coat"))
 }
 
 fn keep_last_opened(chosen: Piece) { @saved.change(it => it.last_opened = chosen) }

@@ -47,14 +47,14 @@ pub fn open_with(saved: Progress) -> BrowserTab { open_with_text(json.encode(sav
 
 pub fn open_with_text(saved: Str) -> BrowserTab {
   tab = open_tab("/")
-  tab.store(:local, "harlequin-coat", saved)
+  tab.store(:unsent, "harlequin-coat", saved)
   tab.reload()
   tab
 }
 
 // Another tab saves this, and the news hasn't yet reached this one.
 pub fn save_unheard(tab: BrowserTab, saved: Progress) {
-  tab.store(:local, "harlequin-coat", json.encode(saved), is_heard: false)
+  tab.store(:unsent, "harlequin-coat", json.encode(saved), is_heard: false)
 }
 
 pub fn open_with_finished(pieces: [Piece]) -> BrowserTab { open_with(progress_with(pieces)) }

@@ -29,6 +29,18 @@ test "work outlasts a crash of the browser" {
   expect sewn(tab).sum() == 2
 }
 
+test "a coat that an earlier version saved is carried on, and doesn't come back once it's changed" {
+  tab = open_tab("/")
+  earlier = json.encode(progress_with([:left_cuff, :collar]))
+  tab.store(:local, "harlequin-coat", earlier)
+  tab.reload()
+  expect tab.texts(css(".score")) == ["2 of 10 panels sewn · 2 stars"]
+  for button in ["Start over", "Unpick it all"] { tab.click(button) }
+  tab.reload()
+  expect tab.texts(css(".score")) == ["1 of 10 panels sewn · 1 star"]
+  expect tab.stored(:local, "harlequin-coat") == earlier
+}
+
 test "Undo doesn't reach into another panel, but outlasts a press on the same one" {
   tab = open_tab("/")
   for button in ["Hint", "Left cuff"] { tab.click(button) }
@@ -71,7 +83,7 @@ test "Undo and Redo outlast what another tab does on another panel" {
 
 test "the game goes on when what's saved is nonsense, or nothing can be saved" {
   tab = open_tab("/")
-  tab.store(:local, "harlequin-coat", "moths")
+  tab.store(:unsent, "harlequin-coat", "moths")
   tab.reload()
   tab.set_storage_full(true)
   tab.click("Hint")
