@@ -44,6 +44,26 @@ test "two fingers sew nothing" {
   expect sewn(tab) == [0, 0, 0]
 }
 
+test "nor do three" {
+  tab = open_tab("/")
+  for finger in 1..=3 {
+    tab.finger_down(css("#board"), 120.0 + 60.0 * F64(finger), 606.0, finger: finger)
+  }
+
+  for finger in reverse 1..=3 { tab.finger_up(finger: finger) }
+  expect sewn(tab) == [0, 0, 0]
+}
+
+// The menu takes the release, so the page never hears of it. On a Mac, Ctrl and a click do this.
+test "a press that opens the browser's menu doesn't leave the mouse sewing" {
+  tab = open_tab("/")
+  point(tab, 13.5, 7.0)
+  tab.pointer_down()
+  tab.fire_event(css("#board"), "contextmenu")
+  point(tab, 13.5, 10.0)
+  expect sewn(tab) == [0, 0, 0]
+}
+
 test "the keyboard moves, turns, sews and unpicks" {
   tab = open_tab("/")
   tab.focus(css("#board"))
