@@ -54,6 +54,26 @@ test "nor do three" {
   expect sewn(tab) == [0, 0, 0]
 }
 
+test "in whatever order three fingers come and go, just those that were alone sew" {
+  places = [(148.0, 433.0), (180.0, 606.0), (300.0, 606.0)]
+  tab = open_tab("/")
+  var down = List<Int>(), landed = 0, is_alone = false, taps = 0
+  for _ in 0..2 * places.size {
+    choice = each(0..down.size + Int(landed < places.size))
+    if choice < down.size {
+      tab.finger_up(finger: down.remove(choice))
+      if is_alone { taps += 1 }
+    } else {
+      (x, y) = places[landed]
+      (landed, is_alone) = (landed + 1, down.is_empty())
+      down.push(landed)
+      tab.finger_down(css("#board"), x, y, finger: landed)
+    }
+  }
+
+  expect sewn(tab).sum() == taps
+}
+
 // The menu takes the release, so the page never hears of it. On a Mac, Ctrl and a click do this.
 test "a press that opens the browser's menu doesn't leave the mouse sewing" {
   tab = open_tab("/")
