@@ -10,6 +10,7 @@ import ./trouble { TroubleSpot }
 pub view Board() {
   var aim: Aim? = none
   var stroke: Stroke? = none
+  var fingers = Set<Int>()
   var is_using_keys = false
 
   live frame = Frame.showing(game.cut.extent())
@@ -31,7 +32,9 @@ pub view Board() {
   fn press(event: PointerEvent) {
     if event.button != 0 { return }
 
-    // A second finger means a pinch, which shouldn't sew anything.
+    // Several fingers mean a pinch or a resting hand, which shouldn't sew anything.
+    if event.touch { @fingers.add(event.id) }
+    if @fingers.size > 1 { return cancel() }
     if @stroke is some(stroke) and stroke.pointer != event.id { return cancel() }
     @aim = Aim.at(point_of(event))
     @stroke = Stroke(event.id, point_of(event))
@@ -57,6 +60,17 @@ pub view Board() {
   fn release(event: PointerEvent) {
     if @stroke?.pointer != event.id { return }
     if @stroke.take()?.is_tap == true { sew_or_unpick() }
+  }
+
+  // A finger leaves when it's lifted or interrupted.
+  fn leave(event: PointerEvent) {
+    _ = @fingers.swap_remove(event.id)
+    cancel()
+  }
+
+  // The menu would swallow the release of a button. A finger that's held still isn't affected.
+  fn yield_to_menu() {
+    if @fingers.is_empty() { cancel() }
   }
 
   fn cancel() {
@@ -98,8 +112,9 @@ pub view Board() {
     on.pointerdown={press(event)}
     on.pointermove={move(event)}
     on.pointerup={release(event)}
-    on.pointercancel={cancel()}
-    on.pointerleave={cancel()}
+    on.pointercancel={leave(event)}
+    on.pointerleave={leave(event)}
+    on.contextmenu={yield_to_menu()}
   >
     <Cloth cut={game.cut}/>
     for diamond in game.panel.diamonds key diamond { <Silk diamond={diamond}/> }
