@@ -195,6 +195,14 @@ test "the help shows a real dead end and a finished hexagon, and takes the keys 
   expect tab.count(css(".help")) == 0 and sewn(tab) == [0, 0, 0]
 }
 
+test "a double click on Cancel doesn't sew the cloth behind the question" {
+  tab = open_tab("/")
+  for button in ["Left tail", "Hint", "Start over"] { tab.click(button) }
+  expect tab.bounding_box("Cancel").overlaps(tab.bounding_box(css("#board")))
+  tab.double_click("Cancel")
+  expect sewn(tab).sum() == 1 and tally(tab) == "0 dead ends · 1 hint"
+}
+
 test "the verdict is in sight without scrolling, on a phone and on a short laptop" {
   tab = open_tab("/")
   for (width, height) in [(360, 660), (1366, 620)] {
