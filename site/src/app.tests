@@ -1,4 +1,4 @@
-import test_tabs { css, open_tab }
+import test_tabs { css, open_tab, wait }
 import ./player {
   click, finish_by_hints, point, progress_with, save_unheard, sew_by_hand, sewn, tally, verdict,
 }
@@ -201,6 +201,26 @@ test "a double click on Cancel doesn't sew the cloth behind the question" {
   expect tab.bounding_box("Cancel").overlaps(tab.bounding_box(css("#board")))
   tab.double_click("Cancel")
   expect sewn(tab).sum() == 1 and tally(tab) == "0 dead ends · 1 hint"
+}
+
+test "however a dialog closes, the cloth ignores a press at once, but not one a moment later" {
+  (opener, closer) = each(
+    ("Start over", some("Cancel")),
+    ("Start over", some("Unpick it all")),
+    ("How to play", some("Back to the coat")),
+    ("How to play", none),
+  )
+  tab = open_tab("/")
+  for button in ["Hint", "Undo", opener] { tab.click(button) }
+  if closer is some(button) { tab.click(button) } else { tab.press("escape") }
+
+  click(tab, 17.5, 11.4)
+  tab.finger_down(css("#board"), 148.0, 433.0)
+  tab.finger_up()
+  expect sewn(tab) == [0, 0, 0]
+  wait(500ms)
+  click(tab, 12.5, 7.4)
+  expect sewn(tab) == [1, 0, 0]
 }
 
 test "the verdict is in sight without scrolling, on a phone and on a short laptop" {
