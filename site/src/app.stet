@@ -25,6 +25,11 @@ view Page() {
   var keys = shortcuts.Listener()
   var shows_help = false
 
+  fn close_help() {
+    @shows_help = false
+    board.uncover()
+  }
+
   <div
     class="workshop dark"
     on.keydown={if @keys.press(event, commands.all) is some(chosen) { commands.run(chosen) }}
@@ -48,7 +53,7 @@ view Page() {
     </main>
     <Wardrobe/>
     if not game.shows_whole_coat { <Basket/> }
-    if @shows_help { <Help on.close={@shows_help = false}/> }
+    if @shows_help { <Help on.close={close_help()}/> }
     <dialog.ConfirmDialog/>
   </div>
 }

@@ -120,6 +120,7 @@ test "a dead end is counted once through Undo, Redo and a reload, and costs the 
   expect tab.texts(css(".score")) == ["1 of 10 panels sewn · 0 stars"]
 
   for button in ["Start over", "Unpick it all"] { tab.click(button) }
+  wait(1s)
   sew_by_hand(tab, solution(:left_cuff))
   expect verdict(tab)[0] == "Finished, with a star!" and tab.count(css(".star")) == 1
   expect tab.texts(css(".score")) == ["1 of 10 panels sewn · 1 star"]

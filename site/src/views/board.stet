@@ -7,6 +7,15 @@ import ../shapes/stroke { Stroke }
 import ./cloth { Cloth, Ghost, HintMarks, Silk }
 import ./trouble { TroubleSpot }
 
+const double_click_time = 500ms
+
+// Call this as a dialog closes, or the second half of a double click sews the cloth behind it.
+pub action uncover() {
+  restart if running
+
+  await sleep(double_click_time)
+}
+
 pub view Board() {
   var aim: Aim? = none
   var stroke: Stroke? = none
@@ -30,7 +39,7 @@ pub view Board() {
   }
 
   fn press(event: PointerEvent) {
-    if event.button != 0 { return }
+    if event.button != 0 or uncover.running { return }
 
     // Several fingers mean a pinch or a resting hand, which shouldn't sew anything.
     if event.touch { @fingers.add(event.id) }

@@ -3,6 +3,7 @@ import icons { Icon }
 import widgets/dialog
 import ../game
 import ../rules/work { Work }
+import ./board
 
 pub view Heading(title: Str, dead_ends: Int, hints: Int) {
   <hgroup>
@@ -41,5 +42,6 @@ fn start_over() {
     is_destructive: true,
   )
 
+  board.uncover()
   if is_sure { game.start_over() }
 }
