@@ -233,6 +233,21 @@ test "the verdict is in sight without scrolling, on a phone and on a short lapto
   }
 }
 
+test "a dead end is announced in sight on a phone that's held sideways" {
+  tab = open_tab("/")
+  tab.resize(740, 360)
+  click(tab, 12.9, 8.0)
+  strip = tab.bounding_box(css(".verdict"))
+  expect verdict(tab)[0] == "Dead end" and strip.y + strip.height <= 360.0
+}
+
+test "the help names the keys on a laptop that's zoomed to twice the size" {
+  tab = open_tab("/")
+  tab.resize(640, 400)
+  tab.click("How to play")
+  expect tab.has_text(css(".help"), "R turns the diamond")
+}
+
 test "pressing things at random breaks nothing" {
   set_time_limit(120s)
   open_tab("/").run_random_steps(60)
