@@ -224,12 +224,23 @@ test "however a dialog closes, the cloth ignores a press at once, but not one a 
   expect sewn(tab) == [1, 0, 0]
 }
 
-test "the verdict is in sight without scrolling, on a phone and on a short laptop" {
+test "at any size, the tools, the cloth and the verdict are all in sight, and the help is whole" {
+  set_time_limit(120s)
   tab = open_tab("/")
-  for (width, height) in [(360, 660), (1366, 620)] {
+  click(tab, 12.9, 8.0)
+  (long, short) = each((568, 320), (660, 360), (932, 430), (640, 520), (1024, 768), (1366, 620))
+  for (width, height) in [(long, short), (short, long)] {
     tab.resize(width, height)
-    strip = tab.bounding_box(css(".verdict"))
-    expect strip.y + strip.height <= F64(height) and not tab.overflows_horizontally(css("html"))
+    boxes = tab.bounding_boxes(css(".tools, #board, .verdict"))
+    expect boxes.size == 3 and not tab.overflows_horizontally(css("html, .bench"))
+    for box in boxes {
+      expect 0.0 <= box.y <= F64(height) - box.height
+      expect boxes.count(other => other.overlaps(box)) == 1
+    }
+
+    tab.click("How to play")
+    expect tab.has_text(css(".help"), "R turns the diamond")
+    tab.press("escape")
   }
 }
 
