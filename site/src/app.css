@@ -33,9 +33,14 @@
 }
 
 @media (max-width: 56rem) {
-  .workshop { grid-template: "masthead" auto "bench" auto "wardrobe" auto "basket" auto / minmax(0, 1fr) }
+  .workshop { --masthead-height: 3.5rem; grid-template: "masthead" auto "bench" auto "wardrobe" auto "basket" auto / minmax(0, 1fr) }
   .masthead { display: flex; align-items: center; justify-content: space-between; padding: 0.5rem 0.75rem }
   .masthead h1 { margin: 0; font-size: 1.5rem }
   .masthead :is(p, span) { display: none }
   .bench { position: static; height: auto; min-height: calc(100svh - 6rem); padding: 0.75rem }
+}
+
+/* In a short window, the tools and the verdict go beside the cloth. */
+@media (max-height: 32rem) and (orientation: landscape) {
+  .bench { display: grid; grid-template: 1fr auto / minmax(0, 1fr) 18rem; align-items: start; height: calc(100svh - var(--masthead-height, 0rem)); min-height: 16rem; padding: 0.75rem }
 }

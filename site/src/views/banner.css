@@ -20,7 +20,7 @@ h3 { margin: 0; font: 400 1.3rem var(--font-heading); color: var(--tone) }
 p { margin-top: 0.15rem; color: var(--chalk); line-height: 1.3 }
 .alarm p { color: var(--linen) }
 
-@media (max-width: 40rem) {
+@media (max-width: 40rem), (max-height: 32rem) and (orientation: landscape) {
   .verdict { flex-wrap: wrap; align-content: center; justify-content: center; height: 8.5rem; padding: 0 0.9rem; text-align: center }
   [role="status"] { flex-basis: 100% }
   h3 { font-size: 1.1rem }

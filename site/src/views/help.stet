@@ -32,7 +32,7 @@ pub view Help(on.close) {
         "Cover all the cloth, around any buttons and checked patches, and then see what you’ve really built."
       </Figure>
     </div>
-    <div class="wide-only">
+    <div>
       <p>"On the panel, the arrow keys move, R turns the diamond, and Enter sews or unpicks."</p>
       <shortcuts.Sheet commands={commands.all}/>
     </div>

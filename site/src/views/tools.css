@@ -5,7 +5,7 @@ h2 { margin: 0; font: 400 1.75rem var(--font-heading) }
 button { background: none; color: var(--linen) }
 button:hover:enabled { background: #ffffff1a }
 
-@media (max-width: 40rem) {
+@media (max-width: 40rem), (max-height: 32rem) and (orientation: landscape) {
   hgroup { display: flex; flex: 1; flex-direction: row; align-items: baseline; justify-content: space-between }
   h2 { font-size: 1.35rem }
   .tools { flex-basis: 100% }
