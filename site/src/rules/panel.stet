@@ -70,9 +70,9 @@ pub fn Panel.sew(edit self, diamond: Diamond) -> Bool {
 
 pub fn Panel.unpick(edit self, diamond: Diamond) {
   claim identical(@cloth, old @cloth)
-  claim every other: Diamond {
-    @diamonds.has(other) == (other != diamond and (old @diamonds).has(other))
-  }
+
+  // The rest keep their order, by which a hint knows the older ones.
+  claim @diamonds == (old @diamonds).filter(other => other != diamond)
 
   if @diamonds.find(diamond) is some(index) { _ = @diamonds.remove(index) }
 }

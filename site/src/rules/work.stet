@@ -26,7 +26,12 @@ pub Work is Json {
   saved_hints as "hints"
 }
 
-pub fn Work.new() -> Work { Work {} }
+pub fn Work.new() -> Work {
+  // There's a star to lose, or the claims about losing it would say nothing.
+  claim result.is_flawless() and result.dead_ends() == 0 and result.hints() == 0
+
+  Work {}
+}
 
 // What's left of work whose saved text may be damaged.
 pub fn Work.rescued(saved: json.Node) -> Work {
@@ -153,9 +158,7 @@ spec fn counted(count: Count, is_due: Bool) -> Int {
 spec fn is_made(move: Move, before: Panel, after: Panel) -> Bool {
   match move {
     :sew(diamond) => after.diamonds == before.diamonds + [diamond]
-    :unpick(diamond) => every other: Diamond {
-      after.diamonds.has(other) == (other != diamond and before.diamonds.has(other))
-    }
+    :unpick(diamond) => after.diamonds == before.diamonds.filter(other => other != diamond)
     :hint => false
     :undo | :redo => true
   }

@@ -40,6 +40,13 @@ pub fn corners(triangle: Triangle) -> List<Corner> {
   ]
 }
 
+// The rules' words mean what the player sees: a triangle is upward if its tip is above its base,
+// and two are neighbors if they have just two corners in common.
+pub proof fn rules_match_the_drawing(a: Triangle, b: Triangle) {
+  claim a.is_up() == (corners(a)[0].row < corners(a)[1].row)
+  claim a.touches(b) == (corners(a).count(corner => corners(b).has(corner)) == 2)
+}
+
 pub fn points(triangle: Triangle) -> List<Point> { corners(triangle).map(corner => corner.point()) }
 
 pub fn center(triangle: Triangle) -> Point {
