@@ -13,22 +13,37 @@ It's written in Stet, whose pages are experimental. It has been tried only in Ch
     stet test           # runs the tests, some of which need Chromium
     stet release        # writes the site to site/dist
 
+## Questions for the owner
+
+- **Must the trouble spot be the smallest?** After sewing on past a dead end, a smaller one may
+  exist. Other pairings found one in 6 of 2,160 trials, at worst 4 triangles against 7. The one
+  that's shown is always a true reason, and finding the smallest would take a slower search.
+- **Must two tabs be able to move at once?** If they save within a few milliseconds, one move may be
+  lost. None was at a tenth of a second apart. A record for each panel would narrow this to moves
+  on the same panel.
+- **Should the page say when a save isn't JSON at all?** It starts a bare coat without a word, and
+  keeps the text under the key harlequin-coat.unread.
+- **Should stars be hard to forge?** A save that's edited to counts of 0 earns one, and only a
+  server could stop that.
+
 ## Playing
 
 - **Sew** by pressing where two triangles meet, or drag to sew a run. Press a diamond to unpick it.
-  On a keyboard, the arrows move, R turns the diamond, and Enter sews or unpicks.
+  On a keyboard, the arrows move, R turns the diamond, and Enter sews or unpicks. A press does
+  nothing while another finger is on the panel, or for half a second after a dialog closes.
 - **At a dead end,** "Show the trouble spot" (T) numbers some triangles in purple, and all of their
   free neighbors in white. There's always one white too few. A drag stops at a dead end.
 - **A hint** (H) sews one diamond. At a dead end it unpicks those that are in the way instead.
 - **A star** goes to a panel that's finished with no dead end and no hint. Undo doesn't take back
-  those counts. Start over does, and can't be undone. Coming back to a dead end by Undo or Redo
-  doesn't count it again.
+  those counts. Start over does, and always asks first, since it can't be undone. Coming back to a
+  dead end by Undo or Redo doesn't count it again.
 - **Pick any panel** from the small coat. They're numbered roughly from easy to hard. Your work is
-  saved in the browser, but Undo lasts only while a panel stays open. Tabs share the work,
-  though if two of them save within a few milliseconds, one move may be lost.
-- **A save that's been edited** keeps the diamonds that fit. A count below 0 or above 4,294,967,295,
-  where counting stops, is read as 1, so it earns no star. A dead end that it left uncounted is
-  counted if a move ends there. Nothing stops an edit from setting the counts to 0.
+  saved in the browser, outlasts a crash, and is shared by its tabs.
+- **Undo** goes back up to 1,000 moves. It lasts until you leave the panel or reload, or another tab
+  changes that panel.
+- **A save that's been edited** keeps every part that can be read, and the diamonds that fit. A count
+  that isn't a whole number from 0 to 4,294,967,295, where counting stops, is read as 1, so it earns
+  no star. A dead end that it left uncounted is counted if a move ends there.
 
 ## The rules that it keeps
 
@@ -38,6 +53,7 @@ These are proved for any cloth, and not just for the ten panels. The files are i
 | What's proved | Where |
 |-|-|
 | Each diamond covers exactly one upward and one downward triangle, which share a side. | grid.stet |
+| Two triangles count as neighbors if, and only if, they have just two corners in common. | ../shapes/plane.stet |
 | No sewn diamond overlaps another, or hangs off the cloth. | panel.stet |
 | A dead end always comes with a set of free triangles and exactly their free neighbors, of which there's one too few. | outlook.stet |
 | The check always gives an answer. It finds a dead end if, and only if, no way of sewing could finish the panel. | outlook.stet, pocket.stet |
@@ -54,8 +70,9 @@ These are proved of the page's own moves, on each of the ten panels and whatever
 | Hint works on any unfinished panel, and its rules hold of the panel that's rebuilt from the saved work. | work.stet |
 | Undo brings back exactly the diamonds from before the last move, and Redo those from after it. | work.stet |
 | Each hint is counted once, and so is each stitch that turns an open panel into a dead end. No move lowers a count. | work.stet |
-| A move costs the star if, and only if, it takes a hint or leaves the panel at a dead end. | work.stet |
+| Fresh work has its star. A move costs it if, and only if, it takes a hint or leaves the panel at a dead end. | work.stet |
 | The text that's saved reads back as the same diamonds and counts. | progress.stet |
+| No panel is started over until the player has said yes. | ../app.stet |
 
 **No way of finishing tears the cubes.** That's proved, in site/src/cubes/terrain.stet, for any cut
 that has one finish with no tear. A test supplies that one for each panel and for the whole coat.
@@ -65,12 +82,16 @@ gets a face. Both are tested on random finishes.
 These are checked as the page is built:
 
 - Each of the ten panels can be finished. A chart that can't be stops the build.
-- No handler saves work except by a move or by Start over (the claims in app.stet).
+- No handler saves anything except by a move, by Start over or by opening a panel (the claims in
+  app.stet).
 
 These are only tested:
 
 - game.stet, where the proofs stop: that it passes the open panel's work to a move, saves what comes
-  back, and clears Undo and a hint's marks when it should. The browser's storage is only tested too.
+  back, leaves the work alone when a panel is opened, and clears Undo and a hint's marks just when
+  it should.
+- The browser's storage, rescuing a damaged save, and carrying on from an earlier version's save.
+  The test of a crash only checks that the coat isn't kept where a crash could take it.
 - Undo and Redo over several steps.
 - No cloth lies under a patch, a button or another panel.
 - No smaller part of a trouble spot is short of neighbors, which is tested on all ten panels, with

@@ -13,7 +13,7 @@ import ./views/tools { Tools }
 import ./views/verdict { Verdict }
 import ./views/wardrobe { Wardrobe }
 
-// No handler gets round the rules: work is saved only by a move, or by the Start over button.
+// Nothing is saved except by a move, by the Start over button or by opening a panel.
 claim never uses Storage.set except [game.keep, game.keep_last_opened]
 claim never uses game.keep except [game.play, game.start_over]
 claim never uses game.start_over except [tools.start_over]
