@@ -74,6 +74,23 @@ test "in whatever order three fingers come and go, just those that were alone se
   expect sewn(tab).sum() == taps
 }
 
+test "a tap still sews after a pinch, or after a finger was lifted off the edge" {
+  tab = open_tab("/")
+  tab.finger_down(css("#board"), 300.0, 433.0)
+  if each(true, false) {
+    tab.finger_down(css("#board"), 200.0, 433.0, finger: 2)
+    tab.finger_move(css("#board"), 280.0, 433.0, finger: 2)
+    tab.finger_up(finger: 2)
+  } else {
+    tab.finger_move(css("#board"), 300.0, 380.0)
+  }
+
+  tab.finger_up()
+  tab.finger_down(css("#board"), 148.0, 433.0)
+  tab.finger_up()
+  expect sewn(tab) == [1, 0, 0]
+}
+
 // The menu takes the release, so the page never hears of it. On a Mac, Ctrl and a click do this.
 test "a press that opens the browser's menu doesn't leave the mouse sewing" {
   tab = open_tab("/")
