@@ -53,5 +53,6 @@ test "junk in any one part of a save costs just that part" (piece: Piece, part: 
 test "a damaged save may lack parts too, and only text that isn't JSON is given up" {
   found = Progress.from_save(`{"works":[[],7,["collar"],["waist",{"hints":"two"}]]}`)
   expect found?.work(:waist) == saved_work([], hints: 1) and found?.work(:collar) == Work()
+  expect Progress.from_save(`{"last_opened":"waist","works":[],"works":[]}`) is not none
   expect Progress.from_save(`{"works":[["waist",`) is none
 }
