@@ -10,7 +10,8 @@ Progress is Json
 // Returns none only if the text isn't JSON.
 pub fn Progress.from_save(text: Str) -> Progress? {
   if json.try_decode<Progress>(text) is some(sound) { return sound }
-  damaged = json.parse(text) catch _ { return none }
+  leniently = json.Options { allow_duplicates: true, keep_deeper_raw: true }
+  damaged = json.parse_with(text, leniently) catch _ { return none }
   Progress.rescued(damaged.root())
 }
 
