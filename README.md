@@ -4,7 +4,8 @@ A puzzle in HTML and SVG. You sew the ten ragged panels of a coat from diamonds,
 patches that are already stitched down. Each diamond covers two triangles of cloth, and is colored
 by the way it points. After every stitch, the page says whether the panel can still be finished. If
 it can't, you can ask to see the pocket of cloth that's to blame. A finished panel tilts into a
-landscape of stacked cubes, and at the end the whole coat does.
+landscape of stacked cubes, and at the end the whole coat does. There's also a box of 2,997
+remnants, to sew and to share.
 
 It's written in Stet, whose pages are experimental. It has been tried only in Chromium.
 
@@ -12,19 +13,6 @@ It's written in Stet, whose pages are experimental. It has been tried only in Ch
     stet prove          # proves the claims
     stet test           # runs the tests, some of which need Chromium
     stet release        # writes the site to site/dist
-
-## Questions for the owner
-
-- **Must the trouble spot be the smallest?** After sewing on past a dead end, a smaller one may
-  exist. Other pairings found one in 6 of 2,160 trials, at worst 4 triangles against 7. The one
-  that's shown is always a true reason, and finding the smallest would take a slower search.
-- **Must two tabs be able to move at once?** If they save within a few milliseconds, one move may be
-  lost. None was at a tenth of a second apart. A record for each panel would narrow this to moves
-  on the same panel.
-- **Should the page say when a save isn't JSON at all?** It starts a bare coat without a word, and
-  keeps the text under the key harlequin-coat.unread.
-- **Should stars be hard to forge?** A save that's edited to counts of 0 earns one, and only a
-  server could stop that.
 
 ## Playing
 
@@ -44,6 +32,45 @@ It's written in Stet, whose pages are experimental. It has been tried only in Ch
 - **A save that's been edited** keeps every part that can be read, and the diamonds that fit. A count
   that isn't a whole number from 0 to 4,294,967,295, where counting stops, is read as 1, so it earns
   no star. A dead end that it left uncounted is counted if a move ends there.
+
+## Remnants
+
+A remnant is a panel that's no part of the coat. They're numbered 1 to 999 in each of three grades,
+and a grade and a number give the same cloth to every player. No two are alike. Each is one ragged
+piece with at least one button and one patch and no other holes, no wider than the waist and no
+taller than a sleeve. It plays just as a coat panel does, but never counts toward the coat.
+
+| Grade | Diamonds to sew | Traps |
+|-|-|-|
+| Easy | 20 to 30 | 1 to 5 |
+| Medium | 45 to 55 | 6 to 14 |
+| Hard | 70 to 85 | 20 or more |
+
+On the bare cloth, sew any triangle that has only one free neighbor, until there's none. Those
+forced diamonds are at most a third of the total. A trap is a diamond that then fits, but would make
+a dead end.
+
+- **Choose** one from "Remnants", by the small coat or under the finished one. Pick a grade, and type
+  a whole number from 1 to 999 or press "Surprise me". That opens an untouched one, with no diamonds,
+  dead ends or hints, and never the one that's open. A finished remnant offers its grade's next
+  unfinished number, going round after 999, or the box if there's none.
+- **Share** one by its address, which ends like `?remnant=hard-42`. "Copy link" copies that, or shows
+  it if the browser won't. A link carries no work. An address that doesn't name a remnant in just
+  that way says so, and shows the coat.
+- **Back and Forward** move between the remnants and the coat. That ends Undo, and withdraws the
+  question if Start over was asking it.
+- **The box** lists every touched remnant, by grade and then number, as begun, finished or starred.
+  It counts each grade's finished and starred ones, and a starred one counts as both.
+- **Work** on remnants is saved, shared by tabs and rescued as the coat's is, in a save of its own.
+
+## Limits
+
+- The trouble spot is always a true reason, but after sewing on past a dead end it may not be the
+  smallest.
+- If two tabs save within a few milliseconds of each other, one move may be lost.
+- A save that isn't JSON at all is passed over without a word. Its text is kept under the key
+  harlequin-coat.unread or harlequin-remnants.unread.
+- Stars can be forged, by editing a save's counts to 0.
 
 ## The rules that it keeps
 
