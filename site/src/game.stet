@@ -36,8 +36,9 @@ pub live coat = @saved.value
 pub live finished = @coat.finished()
 pub live shows_whole_coat = @wants_whole_coat and @finished.size == Piece.all.size
 pub live work = @coat.work(@piece)
-pub live cut = @piece.cut()
-pub live panel = @work.panel(@piece)
+pub live pattern = @piece.pattern()
+pub live cut = @pattern.cut
+pub live panel = @work.panel(@pattern)
 pub live outlook = survey(@panel)
 pub live is_dead_end = @outlook is :dead_end(_)
 pub live is_finished = @panel.is_finished()
@@ -76,7 +77,7 @@ pub fn play(move: Move) {
   // Another tab may have saved a move that this one hasn't heard of, and its counts must stand.
   @saved.read_again()
   var next = copy @work
-  outcome = next.play(move, @piece, edit @history)
+  outcome = next.play(move, @pattern, edit @history)
   if outcome == :refused { return }
   keep(next)
   @latest_hint = if outcome is :hinted(given) { some(given) } else { none }

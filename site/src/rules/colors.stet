@@ -1,24 +1,24 @@
-// How many diamonds of each color a piece takes.
+// How many diamonds of each color a pattern takes.
 import ./grid { Diamond, Lean, Triangle }
 import ./outlook { survey }
 import ./panel { Panel }
-import ./pieces { Piece }
+import ./pattern { Pattern }
 import ./weight { weighs_as_its_cloth }
 
 pub fn count(diamonds: [Diamond], lean: Lean) -> Int {
   diamonds.count(diamond => diamond.lean() == lean)
 }
 
-// One way to finish the piece, which has as many of each color as every other way does.
-pub fn sample_finish(piece: Piece) -> Panel {
-  claim result.is_finished() and identical(result.cloth, piece.cut().cloth)
+// One way to finish the pattern, which has as many of each color as every other way does.
+pub fn sample_finish(pattern: Pattern) -> Panel {
+  claim result.is_finished() and identical(result.cloth, pattern.cut.cloth)
   claim every other: Panel {
-    if other.is_finished() and identical(other.cloth, piece.cut().cloth) {
+    if other.is_finished() and identical(other.cloth, pattern.cut.cloth) {
       have_same_colors(other, result)
     }
   }
 
-  cloth = piece.cut().cloth
+  cloth = pattern.cut.cloth
   :open(rest) = survey(Panel(cloth)) else never
   sample = Panel.sewn(cloth, rest)
   prove sample.is_finished()

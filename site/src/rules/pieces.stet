@@ -1,8 +1,8 @@
 // The ten pieces of the coat. They lie side by side on one grid, so they join without a gap.
 import json { Json }
 import ./cut { Cut }
-import ./outlook { survey }
 import ./panel { Panel, can_finish }
+import ./pattern { Pattern }
 
 // They're in order, from the most forgiving to the least.
 pub table Piece | title: Str {
@@ -20,23 +20,13 @@ pub table Piece | title: Str {
 
 Piece is Json
 
-type Pattern { cut: Cut }
-  claim can_finish(Panel(@cut.cloth))
-
-// The patterns are constants, so a chart that can't be finished stops the build.
-fn Pattern.new(top: Int, left: Int, chart: Str) -> Pattern {
-  cut = Cut.from_chart(top, left, chart)
-  if survey(Panel(cut.cloth)) is :dead_end(_) { panic("a piece can't be finished") }
-  Pattern { cut }
-}
-
 pub fn Piece.cut(self) -> Cut {
   claim can_finish(Panel(result.cloth))
 
   @pattern().cut
 }
 
-fn Piece.pattern(self) -> Pattern {
+pub fn Piece.pattern(self) -> Pattern {
   match self {
     :left_cuff => left_cuff
     :right_cuff => right_cuff

@@ -37,15 +37,15 @@ pub proof fn survives_a_reload(progress: Progress) {
 pub fn Progress.work(self, piece: Piece) -> Work { @works.get(piece) else Work() }
 
 pub fn Progress.finished(self) -> List<Piece> {
-  claim every piece: Piece { result.has(piece) == @work(piece).panel(piece).is_finished() }
+  claim every piece: Piece { result.has(piece) == @work(piece).panel(piece.pattern()).is_finished() }
 
   var done = List<Piece>()
   for index, piece in Piece.all {
     invariant every other: Piece {
-      done.has(other) == (Int(other) < index and @work(other).panel(other).is_finished())
+      done.has(other) == (Int(other) < index and @work(other).panel(other.pattern()).is_finished())
     }
 
-    if @work(piece).panel(piece).is_finished() { done.push(piece) }
+    if @work(piece).panel(piece.pattern()).is_finished() { done.push(piece) }
   }
 
   done
@@ -56,7 +56,7 @@ pub data Total { diamonds: List<Diamond>, dead_ends: Int, hints: Int }
 
 pub fn Progress.total(self) -> Total {
   Total {
-    diamonds: Piece.all.flat_map(piece => @work(piece).panel(piece).diamonds),
+    diamonds: Piece.all.flat_map(piece => @work(piece).panel(piece.pattern()).diamonds),
     dead_ends: @works.values().sum(work => Int(work.dead_ends())),
     hints: @works.values().sum(work => Int(work.hints())),
   }

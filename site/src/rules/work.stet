@@ -1,4 +1,4 @@
-// One attempt at a piece: its diamonds, the counts that decide its star, and the moves that change
+// One attempt at a panel: its diamonds, the counts that decide its star, and the moves that change
 // them.
 import json { Json }
 import extra/undo { History }
@@ -6,7 +6,7 @@ import ./grid { Diamond }
 import ./hint { Hint, is_truthful, take_hint }
 import ./outlook { survey }
 import ./panel { Panel, can_finish }
-import ./pieces { Piece }
+import ./pattern { Pattern }
 
 // Play can't come near this type's limit, and the counts of all the pieces add up in an Int.
 pub type Count = u32
@@ -49,7 +49,7 @@ fn rescued_count(saved: json.Node, name: Str) -> Int {
 }
 
 // Saved text may have been edited, so each diamond is sewn afresh, and dropped if it doesn't fit.
-pub fn Work.panel(self, piece: Piece) -> Panel { Panel.sewn(piece.cut().cloth, @diamonds) }
+pub fn Work.panel(self, pattern: Pattern) -> Panel { Panel.sewn(pattern.cut.cloth, @diamonds) }
 
 pub fn Work.dead_ends(self) -> Count { count_from(@saved_dead_ends) }
 
@@ -70,10 +70,10 @@ pub type Outcome = refused | made | hinted(Hint)
 pub fn Work.play(
   edit self,
   move: Move,
-  piece: Piece,
+  pattern: Pattern,
   edit history: History<List<Diamond>>,
 ) -> Outcome {
-  spec before = (old self).panel(piece)
+  spec before = (old self).panel(pattern)
   claim terminates
   claim never panics except ["deep recursion"]
 
@@ -87,9 +87,9 @@ pub fn Work.play(
 
   claim match result {
     :refused => identical(self, old self) and identical(history, old history)
-    :made => is_made(move, before, @panel(piece))
+    :made => is_made(move, before, @panel(pattern))
     :hinted(hint) =>
-      move == :hint and can_finish(@panel(piece)) and is_truthful(hint, before, @panel(piece))
+      move == :hint and can_finish(@panel(pattern)) and is_truthful(hint, before, @panel(pattern))
   }
 
   // Each hint is counted, and so is each stitch that makes a dead end. Coming back to one isn't,
@@ -98,16 +98,16 @@ pub fn Work.play(
   claim @dead_ends() == counted(
     (old self).dead_ends(),
     result != :refused
-      and not can_finish(@panel(piece))
+      and not can_finish(@panel(pattern))
       and ((old self).dead_ends() == 0 or (move is :sew(_) and can_finish(before))),
   )
 
   // A move loses the star if, and only if, it takes a hint or leaves a dead end.
   claim if result != :refused {
-    @is_flawless() == ((old self).is_flawless() and move != :hint and can_finish(@panel(piece)))
+    @is_flawless() == ((old self).is_flawless() and move != :hint and can_finish(@panel(pattern)))
   }
 
-  start = @panel(piece)
+  start = @panel(pattern)
   var panel = copy start
   outcome = move.make(edit panel, edit history)
   if outcome == :refused { return :refused }
@@ -118,7 +118,7 @@ pub fn Work.play(
     @saved_dead_ends = one_more(@dead_ends())
   }
 
-  prove identical(@panel(piece), panel)
+  prove identical(@panel(pattern), panel)
   outcome
 }
 
@@ -169,17 +169,17 @@ spec fn is_made(move: Move, before: Panel, after: Panel) -> Bool {
 pub fn undo_and_redo_retrace(
   take work: Work,
   move: Move,
-  piece: Piece,
+  pattern: Pattern,
   take history: History<List<Diamond>>,
 ) -> Bool {
   require history.max_steps > 0 and move != :undo
   claim result
 
-  before = work.panel(piece).diamonds
-  if work.play(move, piece, edit history) == :refused { return true }
-  after = work.panel(piece).diamonds
-  _ = work.play(:undo, piece, edit history)
-  is_undone = work.panel(piece).diamonds == before
-  _ = work.play(:redo, piece, edit history)
-  is_undone and work.panel(piece).diamonds == after
+  before = work.panel(pattern).diamonds
+  if work.play(move, pattern, edit history) == :refused { return true }
+  after = work.panel(pattern).diamonds
+  _ = work.play(:undo, pattern, edit history)
+  is_undone = work.panel(pattern).diamonds == before
+  _ = work.play(:redo, pattern, edit history)
+  is_undone and work.panel(pattern).diamonds == after
 }

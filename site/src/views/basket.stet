@@ -11,7 +11,7 @@ table color_name(lean: Lean) -> Str {
 }
 
 pub view Basket() {
-  live any_finish = sample_finish(game.piece).diamonds
+  live any_finish = sample_finish(game.pattern).diamonds
 
   <section class="basket" aria-label="Diamonds">
     <ul>

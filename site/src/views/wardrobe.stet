@@ -33,7 +33,7 @@ view CoatPiece(piece: Piece, work: Work) {
   live lining = plane.area(@extent)
   live seam = plane.outline(@extent)
   live tag = tag_place(@cut)
-  live panel = work.panel(piece)
+  live panel = work.panel(piece.pattern())
   live is_finished = @panel.is_finished()
   live standing = if not @is_finished {
     ""
