@@ -1,5 +1,7 @@
 import ../rules/outlook { survey }
 import ../rules/pieces { Piece, whole_coat }
+import ../rules/remnant { Grade, Remnant }
+import ../rules/stock { pattern_of }
 import ../shapes/plane
 
 fn sample_of(cut: Cut) -> (Panel, List<Vertex>) {
@@ -13,6 +15,12 @@ test "the proof that no finish tears applies to each piece, and to the whole coa
     (sample, vertices) = sample_of(cut)
     claim is_witness(cut, sample, vertices)
   }
+}
+
+test "it applies to every remnant too" {
+  cut = pattern_of(Remnant { grade: each(Grade.easy, :medium, :hard), number: each(1..1000) }).cut
+  (sample, vertices) = sample_of(cut)
+  claim is_witness(cut, sample, vertices)
 }
 
 test "it doesn't apply to a ring round a triangular hole, which is an endless staircase" {

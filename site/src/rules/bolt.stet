@@ -26,7 +26,7 @@ fn Order.new(grade: Grade, edit rng: Rng) -> Order {
   Order { silks, buttons, patches, reach }
 }
 
-// Most seeds give a draft that misses its grade, or is badly cut.
+// Most seeds give a draft that misses its grade, or is badly cut. stock.stet has the good ones.
 pub fn draft(grade: Grade, seed: Int) -> Pattern {
   var rng = random.stream(seed, Int(grade))
   order = Order(grade, edit rng)

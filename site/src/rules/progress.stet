@@ -37,7 +37,9 @@ pub proof fn survives_a_reload(progress: Progress) {
 pub fn Progress.work(self, piece: Piece) -> Work { @works.get(piece) else Work() }
 
 pub fn Progress.finished(self) -> List<Piece> {
-  claim every piece: Piece { result.has(piece) == @work(piece).panel(piece.pattern()).is_finished() }
+  claim every piece: Piece {
+    result.has(piece) == @work(piece).panel(piece.pattern()).is_finished()
+  }
 
   var done = List<Piece>()
   for index, piece in Piece.all {

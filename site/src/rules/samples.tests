@@ -5,6 +5,7 @@ import ./grid { Diamond, Lean, Place, Triangle }
 import ./outlook { survey }
 import ./panel { Panel }
 import ./pieces { Piece }
+import ./remnant { Grade, Remnant }
 import ./work { Work }
 
 pub fn at(row: Place, column: Place) -> Triangle { Triangle { row, column } }
@@ -103,4 +104,8 @@ pub fn shuffled_diamonds(panel: Panel, seed: u32) -> List<Diamond> {
 pub fn saved_work(diamonds: [Diamond], dead_ends: Int = 0, hints: Int = 0) -> Work {
   text = "\{\"diamonds\":{json.encode(diamonds)},\"dead_ends\":{dead_ends},\"hints\":{hints}}"
   json.try_decode<Work>(text) else panic("the work can't be read")
+}
+
+pub fn remnants_of(grade: Grade) -> List<Remnant> {
+  List.filled_by(999, index => Remnant { grade, number: index + 1 })
 }
