@@ -72,3 +72,16 @@ pub fn Diamond.lean(self) -> Lean {
 pub fn Diamond.covers(self, triangle: Triangle) -> Bool { triangle == @up or triangle == @down }
 
 pub fn Diamond.overlaps(self, other: Diamond) -> Bool { @covers(other.up) or @covers(other.down) }
+
+// The diamond as one number, of its upward half's row and column and then its lean. An upright one
+// at row 4 and column 12 is 40121.
+pub fn Diamond.code(self) -> Int {
+  claim Diamond.from_code(result) == self
+
+  10_000 * @up.row + 10 * @up.column + Int(@lean())
+}
+
+pub fn Diamond.from_code(code: Int) -> Diamond? {
+  up = try Triangle.at(code / 10_000, code % 10_000 / 10)
+  if up.is_up() { Diamond.leaning(up, try Lean.all.get(code % 10)) } else { none }
+}

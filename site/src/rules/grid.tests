@@ -27,3 +27,8 @@ test "a saved diamond is read only if it's a real one" {
   expect json.try_decode<Diamond>(real) == Diamond.over(at(0, 0), at(0, 1))
   expect json.try_decode<Diamond>(real.replace("1", "3")) is none
 }
+
+test "a diamond has one code, and other numbers are no diamond" {
+  expect Diamond.over(at(5, 12), at(4, 12))?.code() == 40121
+  for code in [50121, 40123, 42561, 0, -1, -40121] { expect Diamond.from_code(code) is none }
+}

@@ -1,4 +1,4 @@
-// What the player has done so far. This is all that the page saves.
+// What the player has done on the coat so far.
 import json { Json }
 import ./grid { Diamond }
 import ./pieces { Piece }
@@ -10,9 +10,13 @@ Progress is Json
 // Returns none only if the text isn't JSON.
 pub fn Progress.from_save(text: Str) -> Progress? {
   if json.try_decode<Progress>(text) is some(sound) { return sound }
-  leniently = json.Options { allow_duplicates: true, keep_deeper_raw: true }
-  damaged = json.parse_with(text, leniently) catch _ { return none }
+  damaged = try read_leniently(text)
   Progress.rescued(damaged.root())
+}
+
+pub fn read_leniently(text: Str) -> json.Doc? {
+  leniently = json.Options { allow_duplicates: true, keep_deeper_raw: true }
+  json.parse_with(text, leniently) catch _ { return none }
 }
 
 // Keeps each part that can be read, so that one flaw doesn't lose the whole coat.

@@ -1,25 +1,10 @@
-import ./samples { saved_work, solution }
+import ./samples { junk, saved_work, solution }
 
 test "the next piece skips those that are finished, and goes round" {
   expect next_piece(:right_cuff, [:right_cuff, :collar]) == some(:left_front)
   expect next_piece(:right_tail, [:left_cuff, :right_tail]) == some(:right_cuff)
   expect next_piece(:waist, Piece.all) is none
 }
-
-// None of these is a piece, a diamond or a count.
-const junk: List<Text> = [
-  "null",
-  "true",
-  "1.5",
-  "1e30",
-  "-99999999999999999999",
-  `"hat"`,
-  "[]",
-  `{}`,
-  `["hat",{}]`,
-  `{"up":{"row":0,"column":0},"down":{"row":0,"column":3}}`,
-  `{"up":{"row":256,"column":0},"down":{"row":256,"column":1}}`,
-]
 
 type Part = last_opened | name | work | diamonds | diamond(place: u8) | dead_ends | hints
 

@@ -16,6 +16,12 @@ pub type Number = Int where 1 <= it <= last_number
 pub data Remnant { grade: Grade, number: Number }
 Remnant is Json
 
+pub fn Grade.remnants(self) -> List<Remnant> {
+  claim every it: Remnant { result.has(it) == (it.grade == self) }
+
+  List.filled_by(last_number, index => Remnant { grade: self, number: index + 1 })
+}
+
 pub fn Remnant.title(self) -> Text { "{@grade.title} remnant {@number}" }
 
 // What an address calls it.

@@ -1,11 +1,14 @@
 // Panels for the tests of the rules.
 import json
 import random
+import ./box { RemnantBox }
 import ./grid { Diamond, Lean, Place, Triangle }
 import ./outlook { survey }
 import ./panel { Panel }
+import ./pattern { Pattern }
 import ./pieces { Piece }
-import ./remnant { Grade, Remnant }
+import ./remnant { Number, Remnant }
+import ./stock { pattern_of }
 import ./work { Work }
 
 pub fn at(row: Place, column: Place) -> Triangle { Triangle { row, column } }
@@ -53,8 +56,10 @@ pub fn ways_to_finish(panel: Panel) -> Int {
 
 expect ways_to_finish(hexagon()) == 20
 
-pub fn solution(piece: Piece) -> List<Diamond> {
-  :open(rest) = survey(Panel(piece.cut().cloth)) else panic("the piece can't be finished")
+pub fn solution(piece: Piece) -> List<Diamond> { way_to_finish(piece.pattern()) }
+
+pub fn way_to_finish(pattern: Pattern) -> List<Diamond> {
+  :open(rest) = survey(Panel(pattern.cut.cloth)) else panic("the pattern can't be finished")
   rest
 }
 
@@ -106,6 +111,30 @@ pub fn saved_work(diamonds: [Diamond], dead_ends: Int = 0, hints: Int = 0) -> Wo
   json.try_decode<Work>(text) else panic("the work can't be read")
 }
 
-pub fn remnants_of(grade: Grade) -> List<Remnant> {
-  List.filled_by(999, index => Remnant { grade, number: index + 1 })
+pub fn easy(number: Number) -> Remnant { Remnant { grade: :easy, number } }
+
+pub fn medium(number: Number) -> Remnant { Remnant { grade: :medium, number } }
+
+pub fn hard(number: Number) -> Remnant { Remnant { grade: :hard, number } }
+
+// These remnants are finished, each with no dead end and no hint.
+pub fn box_with(remnants: [Remnant]) -> RemnantBox {
+  var filled = RemnantBox()
+  for it in remnants { filled.keep(it, saved_work(way_to_finish(pattern_of(it)))) }
+  filled
 }
+
+// None of these is a piece, a remnant, a diamond or a count.
+pub const junk: List<Text> = [
+  "null",
+  "true",
+  "1.5",
+  "1e30",
+  "-99999999999999999999",
+  `"hat"`,
+  "[]",
+  `{}`,
+  `["hat",{}]`,
+  `{"up":{"row":0,"column":0},"down":{"row":0,"column":3}}`,
+  `{"up":{"row":256,"column":0},"down":{"row":256,"column":1}}`,
+]

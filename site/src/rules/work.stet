@@ -48,6 +48,31 @@ fn rescued_count(saved: json.Node, name: Str) -> Int {
   count.as_int() else impossible_count
 }
 
+// Work in a tenth of the text. Unpacked, a full box of remnants wouldn't fit in a browser's storage.
+pub data PackedWork { diamonds: List<Int> = [], dead_ends: Int = 0, hints: Int = 0 }
+PackedWork is Json
+
+pub fn Work.packed(self) -> PackedWork {
+  claim result.unpacked() == self
+
+  diamonds = @diamonds.map(diamond => diamond.code())
+  PackedWork { diamonds, dead_ends: @saved_dead_ends, hints: @saved_hints }
+}
+
+pub fn PackedWork.unpacked(self) -> Work {
+  diamonds = @diamonds.filter_map(Diamond.from_code)
+  Work { diamonds, saved_dead_ends: @dead_ends, saved_hints: @hints }
+}
+
+pub fn PackedWork.rescued(saved: json.Node) -> PackedWork {
+  listed = saved.at("diamonds").as_list() else json.no_items
+  PackedWork {
+    diamonds: listed.filter_map(item => item.as_int()),
+    dead_ends: rescued_count(saved, "dead_ends"),
+    hints: rescued_count(saved, "hints"),
+  }
+}
+
 // Saved text may have been edited, so each diamond is sewn afresh, and dropped if it doesn't fit.
 pub fn Work.panel(self, pattern: Pattern) -> Panel { Panel.sewn(pattern.cut.cloth, @diamonds) }
 
