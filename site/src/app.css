@@ -27,6 +27,8 @@
   background: radial-gradient(ellipse at 50% 45%, #45295a, #271634 75%);
 }
 
+.no-such { margin: 0; padding: 0.3rem 0.5rem; border-radius: 0.5rem; background: #4d1424; font-size: 0.875rem; text-align: center }
+
 @media (max-height: 49rem) {
   .masthead { padding-top: 1.5rem }
   .masthead h1 { font-size: 2rem }
@@ -43,4 +45,6 @@
 /* In a short window, the tools and the verdict go beside the cloth. */
 @media (max-height: 32rem) and (orientation: landscape) {
   .bench { display: grid; grid-template: 1fr auto / minmax(0, 1fr) 18rem; align-items: start; height: calc(100svh - var(--masthead-height, 0rem)); min-height: 16rem; padding: 0.75rem }
+  .no-such { grid-area: 1 / 1 }
+  .no-such ~ :global(.stage) { margin-top: 3rem }
 }

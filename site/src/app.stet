@@ -43,11 +43,15 @@ view Page() {
       </button>
     </header>
     <main id="bench" class="bench">
+      if game.is_address_wrong {
+        <p class="no-such" role="alert">"There’s no such remnant, so here’s the coat."</p>
+      }
       if game.shows_whole_coat {
         <Finale/>
       } else {
-        <Tools/>
-        <Stage key={game.piece} covering={game.covering} is_tilted={game.is_tilted}><Board/></Stage>
+        // The key withdraws a question about one panel when Back brings up another.
+        <Tools key={game.title}/>
+        <Stage key={game.title} covering={game.covering} is_tilted={game.is_tilted}><Board/></Stage>
         <Verdict/>
       }
     </main>

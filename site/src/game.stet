@@ -1,12 +1,16 @@
 // The state of the game, and the moves that change it.
+import router
 import storage
 import extra/undo { History }
 import ./cubes/landscape
+import ./rules/box { RemnantBox }
 import ./rules/grid { Diamond }
 import ./rules/hint { Hint }
 import ./rules/outlook { survey }
 import ./rules/pieces { Piece }
 import ./rules/progress { Progress }
+import ./rules/remnant { Remnant }
+import ./rules/stock { pattern_of }
 import ./rules/work { Move, Work }
 
 // Earlier versions saved the coat in :local. It's carried on from there, until the first save here.
@@ -20,23 +24,38 @@ live saved = storage.slot(
   on.outside_change: catch_up(),
 )
 
+// A tab that still has an earlier version would drop these from the coat's save.
+live saved_box = storage.slot(
+  "harlequin-remnants",
+  RemnantBox(),
+  from_text: RemnantBox.from_save,
+  area: :unsent,
+  on.outside_change: catch_up(),
+)
+
+live name_in_address = router.query("remnant")
+live addressed = if @name_in_address is some(name) { Remnant.named(name) } else { none }
+pub live is_address_wrong = @name_in_address is not none and @addressed is none
+
+// While a remnant is open, it lies on the bench over the coat's piece.
 pub var piece: Piece = @saved.value.last_opened
+pub var open_remnant: Remnant? = @addressed
 
 // This is none once any other move has followed the hint.
 pub var latest_hint: Hint? = none
 var history = History<List<Diamond>>.new()
-
-// The work that the history leads up to.
-var last_seen: Work = @saved.value.work(@piece)
 var wants_trouble_shown = false
 var wants_flat = false
 var wants_whole_coat = true
 
 pub live coat = @saved.value
 pub live finished = @coat.finished()
-pub live shows_whole_coat = @wants_whole_coat and @finished.size == Piece.all.size
-pub live work = @coat.work(@piece)
-pub live pattern = @piece.pattern()
+pub live shows_whole_coat = @open_remnant is none and @wants_whole_coat and @finished.size == Piece.all.size
+pub live shows_piece = @open_remnant is none and not @shows_whole_coat
+pub live remnants = @saved_box.value
+pub live title = @open_remnant?.title() else @piece.title
+pub live work = if @open_remnant is some(it) { @remnants.work(it) } else { @coat.work(@piece) }
+pub live pattern = if @open_remnant is some(it) { pattern_of(it) } else { @piece.pattern() }
 pub live cut = @pattern.cut
 pub live panel = @work.panel(@pattern)
 pub live outlook = survey(@panel)
@@ -49,6 +68,9 @@ pub live covering = if @is_finished {
 } else {
   none
 }
+
+// The work that the history leads up to.
+var last_seen: Work = @work
 
 pub live can_undo = @history.can_undo()
 pub live can_redo = @history.can_redo()
@@ -66,6 +88,8 @@ tested claim match @latest_hint {
 }
 
 pub fn open(chosen: Piece) {
+  if @name_in_address is not none { router.step("/") }
+  turn_to(none)
   @wants_whole_coat = false
   if chosen == @piece { return }
   @piece = chosen
@@ -73,16 +97,29 @@ pub fn open(chosen: Piece) {
   forget_moves()
 }
 
+// Back and Forward change only the address.
+task follow_address {
+  restart on @addressed
+
+  turn_to(@addressed)
+}
+
+fn turn_to(chosen: Remnant?) {
+  if chosen == @open_remnant { return }
+  @open_remnant = chosen
+  forget_moves()
+}
+
 pub fn play(move: Move) {
   // Another tab may have saved a move that this one hasn't heard of, and its counts must stand.
-  @saved.read_again()
+  if @open_remnant is none { @saved.read_again() } else { @saved_box.read_again() }
   var next = copy @work
   outcome = next.play(move, @pattern, edit @history)
   if outcome == :refused { return }
   keep(next)
   @latest_hint = if outcome is :hinted(given) { some(given) } else { none }
   @wants_flat = false
-  @wants_whole_coat = @finished.size == Piece.all.size
+  if @open_remnant is none { @wants_whole_coat = @finished.size == Piece.all.size }
 
   // Each new dead end is a puzzle of its own, so it isn't shaded until the player asks.
   if not @is_dead_end { @wants_trouble_shown = false }
@@ -111,8 +148,13 @@ fn read_earlier_coat() -> Progress? {
 fn keep_last_opened(chosen: Piece) { @saved.change(it => it.last_opened = chosen) }
 
 fn keep(changed: Work) {
-  current = @piece
-  @saved.change(it => it.works[current] = copy changed)
+  if @open_remnant is some(current) {
+    @saved_box.change(it => it.keep(current, changed))
+  } else {
+    current = @piece
+    @saved.change(it => it.works[current] = copy changed)
+  }
+
   @last_seen = changed
 }
 

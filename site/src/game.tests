@@ -15,7 +15,7 @@ data Seat { tab: BrowserTab, is_collar: Bool = false, undos: Int = 0, redos: Int
 
 fn Seat.at(self, is_collar: Bool) -> Seat { Seat { tab: @tab, is_collar } }
 
-fn title(is_collar: Bool) -> Str {
+fn title_of(is_collar: Bool) -> Str {
   if is_collar { "Collar" } else { "Left cuff" }
 }
 
@@ -42,7 +42,7 @@ fn Seat.act(edit self, deed: Deed, edit sewing: Sewing, edit was_collar_last: Bo
     }
     :change_panel => {
       was_collar_last = not @is_collar
-      @tab.click(title(was_collar_last))
+      @tab.click(title_of(was_collar_last))
       self = @at(was_collar_last)
     }
     :reload => {
@@ -72,7 +72,7 @@ test "two tabs share all their work, and each keeps Undo until the other changes
 }
 
 fn expect_to_show(seat: Seat, sewing: Sewing) {
-  expect seat.tab.texts(css("main h2")) == [title(seat.is_collar)]
+  expect seat.tab.texts(css("main h2")) == [title_of(seat.is_collar)]
   expect sewn(seat.tab).sum() == sewing.diamonds
   expect tally(seat.tab) == "0 dead ends · {sewing.hints.with_noun("hint", "hints")}"
   expect seat.tab.is_enabled("Undo") == (seat.undos > 0)

@@ -1,6 +1,7 @@
 // What the page tests do to the board, and read back from it.
 import json
 import test_tabs { BrowserTab, css, open_tab }
+import ./rules/box { RemnantBox }
 import ./rules/grid { Diamond }
 import ./rules/pieces { Piece }
 import ./rules/progress { Progress }
@@ -31,6 +32,8 @@ pub fn sewn(tab: BrowserTab) -> List<Int> {
 }
 
 pub fn verdict(tab: BrowserTab) -> List<Text> { tab.texts(css(".verdict h3, .verdict p")) }
+
+pub fn heading(tab: BrowserTab) -> Text { tab.texts(css("main h2")).join("") }
 
 pub fn tally(tab: BrowserTab) -> Text { tab.texts(css(".tally")).join("") }
 
@@ -64,4 +67,11 @@ pub fn open_at(piece: Piece, diamonds: [Diamond]) -> BrowserTab {
     last_opened: piece,
     works: Map.of([piece], it => (it, saved_work(diamonds))),
   })
+}
+
+pub fn open_with_box(address: Str, saved: RemnantBox) -> BrowserTab {
+  tab = open_tab(address)
+  tab.store(:unsent, "harlequin-remnants", json.encode(saved))
+  tab.reload()
+  tab
 }

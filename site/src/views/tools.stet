@@ -16,7 +16,7 @@ pub view Heading(title: Str, dead_ends: Int, hints: Int) {
 
 pub view Tools() {
   <header>
-    <Heading title={game.piece.title} dead_ends={game.work.dead_ends()} hints={game.work.hints()}/>
+    <Heading title={game.title} dead_ends={game.work.dead_ends()} hints={game.work.hints()}/>
     <div class="tools">
       <button class="ghost" disabled={not game.can_undo} on.click={game.play(:undo)}>
         <Icon name={icons.undo_2}/>"Undo"

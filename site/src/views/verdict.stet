@@ -14,7 +14,7 @@ pub view Verdict() {
       <TiltButton/>
       if next_piece(game.piece, game.finished) is some(next) {
         <button class="primary" on.click={game.open(next)}>"Next panel"</button>
-      } else {
+      } else if game.shows_piece {
         <button class="primary" on.click={game.show_whole_coat()}>"See the whole coat"</button>
       }
     }

@@ -16,7 +16,7 @@ pub view Wardrobe() {
   <nav class="wardrobe" aria-label="The coat">
     <svg viewBox={@frame.view_box()} role="group" aria-label="Panels">
       for piece in Piece.all { <CoatPiece piece={piece} work={game.coat.work(piece)}/> }
-      if not game.shows_whole_coat {
+      if game.shows_piece {
         <path class="chosen" d={plane.outline(game.cut.extent())}/>
       }
     </svg>
@@ -53,7 +53,7 @@ view CoatPiece(piece: Piece, work: Work) {
     role="button"
     tabindex="0"
     aria-label="{piece.title}{@standing}"
-    aria-current={piece == game.piece and not game.shows_whole_coat}
+    aria-current={piece == game.piece and game.shows_piece}
     on.click={choose()}
     on.keydown.enter={choose()}
     on.keydown.space.prevent={choose()}

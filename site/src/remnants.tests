@@ -1,0 +1,136 @@
+// A remnant is played, shared and kept as the ticket's cases say.
+import json
+import test_tabs { BrowserTab, css, open_tab, wait }
+import ./player { heading, open_with_box, open_with_finished, sew_by_hand, sewn, tally, verdict }
+import ./rules/inspection { forced, traps_by_trial }
+import ./rules/pieces { Piece }
+import ./rules/samples { box_with, easy, hard, medium, saved_work, way_to_finish }
+import ./rules/stock { pattern_of }
+import ./shapes/plane
+
+with test_tabs
+
+test "a remnant is sewn by hand to a star and tilts, and the coat doesn't count it" {
+  set_time_limit(120s)
+  diamonds = way_to_finish(pattern_of(easy(1)))
+  tab = open_tab("/?remnant=easy-1")
+  tab.set_frame_rate(4)
+  expect heading(tab) == "Easy remnant 1" and 20 <= diamonds.size <= 30
+  expect verdict(tab)[0] == "Can be finished, with {diamonds.size} diamonds to go"
+  needed = tab.texts(css(".basket li")).filter_map(line => line.words().list()[2].to_int())
+  expect needed.sum() == diamonds.size
+  expect tab.count(css(".chosen, .piece[aria-current=true]")) == 0
+
+  sew_by_hand(tab, diamonds)
+  expect verdict(tab)[0] == "Finished, with a star!" and sewn(tab) == needed
+  wait(4s)
+  expect tab.count(css("#relief .of-silk")) == diamonds.size
+  expect tab.texts(css(".score")) == ["0 of 10 panels sewn · 0 stars"]
+}
+
+fn drawing(tab: BrowserTab) -> List<Text?> {
+  [
+    tab.attribute(css("#board .hem"), "d"),
+    tab.attribute(css("#board path + .patch"), "transform"),
+    tab.attribute(css("#board .patch + .pearl-button"), "transform"),
+  ]
+}
+
+test "a link shows the same cloth to another player, with their own work" {
+  sender = open_tab("/?remnant=hard-42", browser: "sender")
+  for _ in 0..3 { sender.click("Hint") }
+  friend = open_with_finished(Piece.all)
+  friend.visit(sender.address())
+  expect heading(friend) == "Hard remnant 42" and drawing(friend) == drawing(sender)
+  expect drawing(friend)[0] == plane.outline(pattern_of(hard(42)).cut.extent())
+  expect sewn(friend).sum() == 0 and tally(friend) == "0 dead ends · 0 hints"
+  sender.reload()
+  expect sewn(sender).sum() == 3 and tally(sender) == "0 dead ends · 3 hints"
+
+  friend.press("h")
+  expect tally(friend) == "0 dead ends · 1 hint"
+  friend.visit("/")
+  expect heading(friend) == "The whole coat" and tally(friend) == "0 dead ends · 0 hints"
+}
+
+test "a trap is a dead end, which a hint unpicks, and starting over keeps the cloth" {
+  start = forced(pattern_of(medium(7)).cut)
+  tab = open_tab("/?remnant=medium-7")
+  bare = drawing(tab)
+  sew_by_hand(tab, start.diamonds + traps_by_trial(start)[..1])
+  expect verdict(tab)[0] == "Dead end" and tally(tab) == "1 dead end · 0 hints"
+  tab.click("Show the trouble spot")
+  expect tab.count(css(".neighbors text")) == tab.count(css(".pocket text")) - 1
+  tab.click("Hint")
+  expect verdict(tab)[1] == "The hint unpicked 1 diamond that stood in the way."
+  expect sewn(tab).sum() == start.diamonds.size
+
+  for button in ["Start over", "Unpick it all"] { tab.click(button) }
+  expect sewn(tab).sum() == 0 and drawing(tab) == bare
+}
+
+test "an address that names no remnant says so, and shows the coat as it was" {
+  tab = open_tab("/")
+  for button in ["Waist", "Hint"] { tab.click(button) }
+  before = tab.stored(:unsent, "harlequin-coat")
+  for name in ["hard-0", "hard-1000", "silk-3", "hard", ""] {
+    tab.visit("/?remnant={name}")
+    expect tab.texts(css(".no-such")) == ["There’s no such remnant, so here’s the coat."]
+    expect heading(tab) == "Waist" and sewn(tab).sum() == 1
+  }
+
+  expect tab.stored(:unsent, "harlequin-coat") == before
+  expect tab.stored(:unsent, "harlequin-remnants") is none
+  tab.click("Waist")
+  expect tab.count(css(".no-such")) == 0 and tab.address() == "/"
+}
+
+test "Undo and a hint's marks don't follow Back or Forward between a remnant and the coat" {
+  tab = open_tab("/?remnant=easy-9")
+  for button in ["Hint", "Hint", "Left cuff"] { tab.click(button) }
+  expect heading(tab) == "Left cuff" and tab.address() == "/" and tab.is_disabled("Undo")
+  tab.click("Hint")
+  tab.back()
+  expect heading(tab) == "Easy remnant 9" and sewn(tab).sum() == 2
+  expect tab.is_disabled("Undo") and tab.count(css(".hinted")) == 0
+  tab.forward()
+  expect heading(tab) == "Left cuff" and sewn(tab).sum() == 1
+}
+
+test "going Back withdraws the question, so a yes can't start another panel over" {
+  tab = open_tab("/?remnant=easy-9")
+  for button in ["Hint", "Collar", "Hint", "Start over"] { tab.click(button) }
+  expect tab.is_visible("Unpick it all")
+  tab.back()
+  expect not tab.is_visible("Unpick it all") and sewn(tab).sum() == 1
+  tab.forward()
+  expect sewn(tab).sum() == 1
+}
+
+test "one diamond of junk in a remnant's save loses only that diamond" {
+  tab = open_tab("/")
+  for address in ["/", "/?remnant=easy-9", "/?remnant=easy-10"] {
+    tab.visit(address)
+    for _ in 0..3 { tab.click("Hint") }
+  }
+
+  (head, some(tail)) = (tab.stored(:unsent, "harlequin-remnants") else "").cut_text(`"diamonds":[`)
+    else panic("no diamond was saved")
+  tab.store(:unsent, "harlequin-remnants", head + `"diamonds":["moth",` + (tail.cut(',').1 else ""))
+  for (address, left) in [("/", 3), ("/?remnant=easy-9", 2), ("/?remnant=easy-10", 3)] {
+    tab.visit(address)
+    expect sewn(tab).sum() == left and tally(tab) == "0 dead ends · 3 hints"
+    tab.click("Hint")
+  }
+}
+
+test "a tab that hasn't yet heard of another's work on remnants doesn't erase it" {
+  tab = open_with_box("/?remnant=easy-9", box_with([]))
+  var saved = box_with([easy(10)])
+  saved.keep(easy(9), saved_work(way_to_finish(pattern_of(easy(9)))[..5], hints: 3))
+  tab.store(:unsent, "harlequin-remnants", json.encode(saved), is_heard: false)
+  tab.click("Hint")
+  expect sewn(tab).sum() == 6 and tally(tab) == "0 dead ends · 4 hints"
+  tab.visit("/?remnant=easy-10")
+  expect verdict(tab)[0] == "Finished, with a star!"
+}
