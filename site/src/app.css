@@ -29,7 +29,7 @@
 
 .no-such { margin: 0; padding: 0.3rem 0.5rem; border-radius: 0.5rem; background: #4d1424; font-size: 0.875rem; text-align: center }
 
-@media (max-height: 49rem) {
+@media (max-height: 52rem) {
   .masthead { padding-top: 1.5rem }
   .masthead h1 { font-size: 2rem }
 }

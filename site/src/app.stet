@@ -5,6 +5,7 @@ import ./commands
 import ./game
 import ./views/basket { Basket }
 import ./views/board { Board }
+import ./views/chooser { Chooser }
 import ./views/cloth { Textures }
 import ./views/finale { Finale }
 import ./views/help { Help }
@@ -58,6 +59,7 @@ view Page() {
     <Wardrobe/>
     if not game.shows_whole_coat { <Basket/> }
     if @shows_help { <Help on.close={close_help()}/> }
+    if chooser.is_open { <Chooser/> }
     <dialog.ConfirmDialog/>
   </div>
 }

@@ -97,6 +97,11 @@ pub fn open(chosen: Piece) {
   forget_moves()
 }
 
+pub fn take_out(chosen: Remnant) {
+  if chosen != @addressed { router.step("/?remnant={chosen.name()}") }
+  turn_to(chosen)
+}
+
 // Back and Forward change only the address.
 task follow_address {
   restart on @addressed

@@ -75,3 +75,9 @@ pub fn open_with_box(address: Str, saved: RemnantBox) -> BrowserTab {
   tab.reload()
   tab
 }
+
+pub fn ask_for(tab: BrowserTab, grade: Str, number: Str) {
+  for control in ["Remnants", grade] { tab.click(control) }
+  tab.type("Number", number)
+  tab.click("Open")
+}

@@ -4,6 +4,7 @@ import ../game
 import ../rules/pieces { whole_coat }
 import ../shapes/frame { Frame }
 import ./banner { Banner }
+import ./chooser { RemnantsButton }
 import ./cloth { Cloth, Silk }
 import ./stage { Stage }
 import ./tools { Heading }
@@ -29,5 +30,6 @@ pub view Finale() {
     detail="You sewed {@total.diamonds.size} diamonds, and built a mountain. Pick a panel to sew it another way."
   >
     <TiltButton/>
+    <RemnantsButton/>
   </Banner>
 }

@@ -5,6 +5,7 @@ import ../rules/pieces { Piece, whole_coat }
 import ../rules/work { Work }
 import ../shapes/frame { Frame }
 import ../shapes/plane { Point }
+import ./chooser { RemnantsButton }
 import ./cloth { Silk, Trimmings }
 
 const star_shape = "0,-36 10,-13 34,-11 16,5 21,29 0,17 -21,29 -16,5 -34,-11 -10,-13"
@@ -24,6 +25,7 @@ pub view Wardrobe() {
       "{game.finished.size} of {Piece.all.size} panels sewn · {@stars.with_noun("star", "stars")}"
     </p>
     <p>"Pick any panel. Finish it with no dead end and no hint, and it earns a star."</p>
+    <RemnantsButton/>
   </nav>
 }
 
