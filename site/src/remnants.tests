@@ -1,7 +1,9 @@
 // A remnant is played, shared and kept as the ticket's cases say.
 import json
 import test_tabs { BrowserTab, css, open_tab, wait }
-import ./player { heading, open_with_box, open_with_finished, sew_by_hand, sewn, tally, verdict }
+import ./player {
+  finish_by_hints, heading, open_with_box, open_with_finished, sew_by_hand, sewn, tally, verdict,
+}
 import ./rules/inspection { forced, traps_by_trial }
 import ./rules/pieces { Piece }
 import ./rules/samples { box_with, easy, hard, medium, saved_work, way_to_finish }
@@ -26,6 +28,16 @@ test "a remnant is sewn by hand to a star and tilts, and the coat doesn't count 
   wait(4s)
   expect tab.count(css("#relief .of-silk")) == diamonds.size
   expect tab.texts(css(".score")) == ["0 of 10 panels sewn · 0 stars"]
+}
+
+test "a remnant that's finished by hints has no star, and offers the next unfinished one" {
+  set_time_limit(120s)
+  tab = open_with_box("/?remnant=easy-999", box_with([easy(1), hard(2)]))
+  finish_by_hints(tab)
+  expect verdict(tab)[0] == "Finished!"
+  expect tab.texts(css(".verdict button")) == ["Lay it flat", "Next: Easy remnant 2"]
+  tab.click("Next: Easy remnant 2")
+  expect heading(tab) == "Easy remnant 2" and tab.address() == "/?remnant=easy-2"
 }
 
 fn drawing(tab: BrowserTab) -> List<Text?> {

@@ -2,7 +2,9 @@
 import ../game
 import ../rules/pocket { Pocket }
 import ../rules/progress { next_piece }
+import ../rules/remnant { Remnant }
 import ./banner { Banner }
+import ./chooser { RemnantsButton }
 
 pub view Verdict() {
   <Banner title={title()} detail={detail()} is_alarm={game.is_dead_end}>
@@ -12,13 +14,25 @@ pub view Verdict() {
       </button>
     } else if game.is_finished {
       <TiltButton/>
-      if next_piece(game.piece, game.finished) is some(next) {
+      if game.open_remnant is some(current) {
+        <NextRemnant current={current}/>
+      } else if next_piece(game.piece, game.finished) is some(next) {
         <button class="primary" on.click={game.open(next)}>"Next panel"</button>
-      } else if game.shows_piece {
+      } else {
         <button class="primary" on.click={game.show_whole_coat()}>"See the whole coat"</button>
       }
     }
   </Banner>
+}
+
+view NextRemnant(current: Remnant) {
+  if game.remnants.next_unfinished(current) is some(next) {
+    <button class="primary" on.click={game.take_out(next)}>
+      <span><span class="lead">"Next: "</span>{next.title()}</span>
+    </button>
+  } else {
+    <RemnantsButton/>
+  }
 }
 
 pub view TiltButton() {
