@@ -21,6 +21,10 @@ button:not([class]) { border-color: #6a4a80; background: #3a2349 }
 button:hover:enabled { filter: brightness(1.12) }
 button.primary { background: var(--gold); color: var(--ink) }
 
+/* A toast goes over the masthead, where it hides neither the cloth nor the verdict. */
+.toasts { --toasts-inset: 0.25rem auto auto 0.5rem }
+.toast { background: #3a2349; color: var(--linen) }
+
 /* A diamond is colored by the way that it points. */
 .lean-left { --dye: var(--teal) }
 .lean-upright { --dye: var(--crimson) }

@@ -46,5 +46,5 @@
 @media (max-height: 32rem) and (orientation: landscape) {
   .bench { display: grid; grid-template: 1fr auto / minmax(0, 1fr) 18rem; align-items: start; height: calc(100svh - var(--masthead-height, 0rem)); min-height: 16rem; padding: 0.75rem }
   .no-such { grid-area: 1 / 1 }
-  .no-such ~ :global(.stage) { margin-top: 3rem }
+  .no-such ~ :global(.stage) { margin-top: 3.5rem }
 }

@@ -1,6 +1,7 @@
 import icons { Icon }
 import widgets/dialog
 import widgets/shortcuts
+import widgets/toasts
 import ./commands
 import ./game
 import ./views/basket { Basket }
@@ -61,5 +62,6 @@ view Page() {
     if @shows_help { <Help on.close={close_help()}/> }
     if chooser.is_open { <Chooser/> }
     <dialog.ConfirmDialog/>
+    <toasts.ToastList/>
   </div>
 }

@@ -97,8 +97,10 @@ pub fn open(chosen: Piece) {
   forget_moves()
 }
 
+pub fn address_of(chosen: Remnant) -> Href { "/?remnant={chosen.name()}" }
+
 pub fn take_out(chosen: Remnant) {
-  if chosen != @addressed { router.step("/?remnant={chosen.name()}") }
+  if chosen != @addressed { router.step(address_of(chosen)) }
   turn_to(chosen)
 }
 

@@ -49,10 +49,16 @@ fn drawing(tab: BrowserTab) -> List<Text?> {
 }
 
 test "a link shows the same cloth to another player, with their own work" {
+  set_time_limit(120s)
   sender = open_tab("/?remnant=hard-42", browser: "sender")
   for _ in 0..3 { sender.click("Hint") }
+  sender.click("Copy link")
+  link = sender.copied() else panic("nothing was copied")
+  expect link.starts_with("http") and link.ends_with("/?remnant=hard-42")
+  expect sender.is_visible("Link copied.")
+
   friend = open_with_finished(Piece.all)
-  friend.visit(sender.address())
+  friend.visit("/?" + (link.cut('?').1 else ""))
   expect heading(friend) == "Hard remnant 42" and drawing(friend) == drawing(sender)
   expect drawing(friend)[0] == plane.outline(pattern_of(hard(42)).cut.extent())
   expect sewn(friend).sum() == 0 and tally(friend) == "0 dead ends · 0 hints"
@@ -66,6 +72,7 @@ test "a link shows the same cloth to another player, with their own work" {
 }
 
 test "a trap is a dead end, which a hint unpicks, and starting over keeps the cloth" {
+  set_time_limit(120s)
   start = forced(pattern_of(medium(7)).cut)
   tab = open_tab("/?remnant=medium-7")
   bare = drawing(tab)
@@ -94,7 +101,9 @@ test "an address that names no remnant says so, and shows the coat as it was" {
   expect tab.stored(:unsent, "harlequin-coat") == before
   expect tab.stored(:unsent, "harlequin-remnants") is none
   tab.click("Waist")
-  expect tab.count(css(".no-such")) == 0 and tab.address() == "/"
+  expect tab.count(css(".no-such")) == 0
+    and tab.address() == "/"
+    and not tab.is_visible("Copy link")
 }
 
 test "Undo and a hint's marks don't follow Back or Forward between a remnant and the coat" {
@@ -145,4 +154,24 @@ test "a tab that hasn't yet heard of another's work on remnants doesn't erase it
   expect sewn(tab).sum() == 6 and tally(tab) == "0 dead ends · 4 hints"
   tab.visit("/?remnant=easy-10")
   expect verdict(tab)[0] == "Finished, with a star!"
+}
+
+test "at any size, the longest title and the words on a wrong address leave all in sight" {
+  set_time_limit(120s)
+  tab = open_with_box(each("/?remnant=medium-998", "/?remnant=silk-3"), box_with([medium(998)]))
+  for (long, short) in [(568, 320), (660, 360), (932, 430), (640, 520), (1024, 768)] {
+    for (width, height) in [(long, short), (short, long)] {
+      tab.resize(width, height)
+      boxes = tab.bounding_boxes(css(".no-such, main h2, .tools, .stage, .verdict"))
+      expect not tab.overflows_horizontally(css("html, .bench, .tools, .verdict"))
+      if tab.is_visible("Lay it flat") {
+        expect tab.bounding_box("Lay it flat").y == tab.bounding_box(css(".verdict .primary")).y
+      }
+
+      for part in boxes {
+        expect 0.0 <= part.y <= F64(height) - part.height
+        expect boxes.count(other => other.overlaps(part)) == 1
+      }
+    }
+  }
 }

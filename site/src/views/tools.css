@@ -11,3 +11,9 @@ button:hover:enabled { background: #ffffff1a }
   .tools { flex-basis: 100% }
   button { flex: 1; flex-direction: column; gap: 0.15rem; height: auto; padding: 0.4rem 0; font-size: 0.8rem }
 }
+
+/* A remnant has a longer title and one more tool. */
+@media (max-width: 27rem), (max-height: 32rem) and (orientation: landscape) {
+  .remnant hgroup { flex-direction: column; gap: 0 }
+  .remnant button { flex: auto }
+}

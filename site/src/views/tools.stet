@@ -1,9 +1,13 @@
 // The heading of the bench, with the panel's tally and the buttons that act on it.
+import browser
 import icons { Icon }
 import widgets/dialog
+import widgets/toasts
 import ../game
+import ../rules/remnant { Remnant }
 import ../rules/work { Work }
 import ./board
+import ./sharing { LinkToCopy }
 
 pub view Heading(title: Str, dead_ends: Int, hints: Int) {
   <hgroup>
@@ -15,7 +19,19 @@ pub view Heading(title: Str, dead_ends: Int, hints: Int) {
 }
 
 pub view Tools() {
-  <header>
+  var uncopied_link: Text? = none
+
+  fn copy_link(shared: Remnant) {
+    link = "{window.origin}{game.address_of(shared)}"
+    if await Clipboard.write(link) { toasts.show("Link copied.") } else { @uncopied_link = link }
+  }
+
+  fn put_link_away() {
+    @uncopied_link = none
+    board.uncover()
+  }
+
+  <header class.remnant={game.open_remnant is not none}>
     <Heading title={game.title} dead_ends={game.work.dead_ends()} hints={game.work.hints()}/>
     <div class="tools">
       <button class="ghost" disabled={not game.can_undo} on.click={game.play(:undo)}>
@@ -30,8 +46,14 @@ pub view Tools() {
       <button class="ghost" disabled={game.work == Work()} on.click={await start_over()}>
         <Icon name={icons.scissors}/>"Start over"
       </button>
+      if game.open_remnant is some(shared) {
+        <button class="ghost" on.click={await copy_link(shared)}>
+          <Icon name={icons.link}/>"Copy link"
+        </button>
+      }
     </div>
   </header>
+  if @uncopied_link is some(uncopied) { <LinkToCopy link={uncopied} on.close={put_link_away()}/> }
 }
 
 fn start_over() {

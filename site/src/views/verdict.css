@@ -1,3 +1,3 @@
 @media (max-width: 24rem), (max-height: 32rem) and (orientation: landscape) {
-  .lead { display: none }
+  .kind { display: none }
 }

@@ -28,7 +28,7 @@ pub view Verdict() {
 view NextRemnant(current: Remnant) {
   if game.remnants.next_unfinished(current) is some(next) {
     <button class="primary" on.click={game.take_out(next)}>
-      <span><span class="lead">"Next: "</span>{next.title()}</span>
+      <span>"Next: {next.grade.title} " <span class="kind">"remnant "</span> "{next.number}"</span>
     </button>
   } else {
     <RemnantsButton/>
