@@ -191,6 +191,7 @@ test "the help shows a real dead end and a finished hexagon, and takes the keys 
   tab.click("How to play")
   expect tab.count(css(".help .pocket text")) == 3 and tab.count(css(".help .neighbors text")) == 2
   expect tab.count(css(".help figure:last-child .silk")) == 12
+  expect tab.has_text(css(".help"), "999 more panels in each of three grades")
   tab.press("h")
   tab.click("Back to the coat")
   expect tab.count(css(".help")) == 0 and sewn(tab) == [0, 0, 0]

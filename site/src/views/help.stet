@@ -32,6 +32,9 @@ pub view Help(on.close) {
         "Cover all the cloth, around any buttons and checked patches, and then see what you’ve really built."
       </Figure>
     </div>
+    <p>
+      "“Remnants”, by the small coat, has 999 more panels in each of three grades. Harder ones are larger and have more traps: diamonds that fit, but make a dead end. They play like the coat’s panels, but don’t count toward it. “Copy link” shares one without your work, and Back and Forward move between them and the coat."
+    </p>
     <div>
       <p>"On the panel, the arrow keys move, R turns the diamond, and Enter sews or unpicks."</p>
       <shortcuts.Sheet commands={commands.all}/>
