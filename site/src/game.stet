@@ -50,7 +50,10 @@ var wants_whole_coat = true
 
 pub live coat = @saved.value
 pub live finished = @coat.finished()
-pub live shows_whole_coat = @open_remnant is none and @wants_whole_coat and @finished.size == Piece.all.size
+
+pub live shows_whole_coat =
+  @open_remnant is none and @wants_whole_coat and @finished.size == Piece.all.size
+
 pub live shows_piece = @open_remnant is none and not @shows_whole_coat
 pub live remnants = @saved_box.value
 pub live title = @open_remnant?.title() else @piece.title

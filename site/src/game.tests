@@ -1,6 +1,6 @@
 import random
 import test_tabs { BrowserTab, css, open_tab }
-import ./player { sewn, tally }
+import ./player { ask_for, sewn, tally }
 
 with test_tabs
 
@@ -9,18 +9,33 @@ type Deed = hint | undo | redo | start_over | change_panel | reload
 // Moves come up more often than the rest, so that there's a history to lose.
 const deeds: List<Deed> = Deed.all + [Deed.hint, :hint, :undo, :undo, :redo]
 
+// The two remnants have the same number, so only the grade tells them apart.
+table Spot | heading: Str       | grade: Str? {
+  cuff     | "Left cuff"        | none
+  collar   | "Collar"           | none
+  easy     | "Easy remnant 7"   | "Easy"
+  medium   | "Medium remnant 7" | "Medium"
+}
+
 // With only hints to sew them, a panel's diamonds are known by their number.
 data Sewing { diamonds: Int = 0, hints: Int = 0 }
-data Seat { tab: BrowserTab, is_collar: Bool = false, undos: Int = 0, redos: Int = 0 }
+data Seat { tab: BrowserTab, spot: Spot = :cuff, undos: Int = 0, redos: Int = 0 }
 
-fn Seat.at(self, is_collar: Bool) -> Seat { Seat { tab: @tab, is_collar } }
+fn Seat.at(self, spot: Spot) -> Seat { Seat { tab: @tab, spot } }
 
-fn title_of(is_collar: Bool) -> Str {
-  if is_collar { "Collar" } else { "Left cuff" }
+fn Seat.go_to(edit self, spot: Spot, edit last_piece: Spot) {
+  if spot.grade is some(grade) {
+    ask_for(@tab, grade, "7")
+  } else {
+    @tab.click(spot.heading)
+    last_piece = spot
+  }
+
+  self = @at(spot)
 }
 
 // Does the deed both in the tab and in the model, unless the model says that it can't be done.
-fn Seat.act(edit self, deed: Deed, edit sewing: Sewing, edit was_collar_last: Bool) {
+fn Seat.act(edit self, deed: Deed, elsewhere: Spot, edit sewing: Sewing, edit last_piece: Spot) {
   match deed {
     :hint => {
       @tab.click("Hint")
@@ -38,16 +53,12 @@ fn Seat.act(edit self, deed: Deed, edit sewing: Sewing, edit was_collar_last: Bo
     :start_over if sewing.hints > 0 => {
       for button in ["Start over", "Unpick it all"] { @tab.click(button) }
       sewing = Sewing {}
-      self = @at(@is_collar)
+      self = @at(@spot)
     }
-    :change_panel => {
-      was_collar_last = not @is_collar
-      @tab.click(title_of(was_collar_last))
-      self = @at(was_collar_last)
-    }
+    :change_panel => @go_to(elsewhere, edit last_piece)
     :reload => {
       @tab.reload()
-      self = @at(was_collar_last)
+      self = @at(if @spot.grade is none { last_piece } else { @spot })
     }
     else => {}
   }
@@ -55,24 +66,36 @@ fn Seat.act(edit self, deed: Deed, edit sewing: Sewing, edit was_collar_last: Bo
 
 test "two tabs share all their work, and each keeps Undo until the other changes its panel" {
   set_time_limit(120s)
+  take_turns([:cuff, :collar], each(0..4))
+}
+
+test "so they do on remnants, and work on one never changes another's or the coat's" {
+  set_time_limit(120s)
+  (first, seed) = each((Spot.cuff, 1), (Spot.medium, 2))
+  take_turns([first, :easy], seed)
+}
+
+// Both tabs begin at the first of the two spots.
+fn take_turns(spots: [Spot], seed: Int) {
   var seats = [Seat { tab: open_tab("/") }, Seat { tab: open_tab("/") }]
-  var sewings = [Sewing {}, Sewing {}], was_collar_last = false, rng = random.new(each(0..4))
+  var sewings = Spot.all.map(_ => Sewing {}), last_piece = Spot.cuff, rng = random.new(seed)
+  for edit seat in seats { seat.go_to(spots[0], edit last_piece) }
   for _ in 0..50 {
     (mine, deed) = (rng.below(2), deeds[rng.below(deeds.size)])
     other = 1 - mine
-    is_collar = seats[mine].is_collar
-    before = sewings[Int(is_collar)]
-    seats[mine].act(deed, edit sewings[Int(is_collar)], edit was_collar_last)
-    if seats[other].is_collar == is_collar and sewings[Int(is_collar)] != before {
-      seats[other] = seats[other].at(is_collar)
+    spot = seats[mine].spot
+    before = sewings[Int(spot)]
+    seats[mine].act(deed, spots[Int(spot == spots[0])], edit sewings[Int(spot)], edit last_piece)
+    if seats[other].spot == spot and sewings[Int(spot)] != before {
+      seats[other] = seats[other].at(spot)
     }
 
-    for seat in seats { expect_to_show(seat, sewings[Int(seat.is_collar)]) }
+    for seat in seats { expect_to_show(seat, sewings[Int(seat.spot)]) }
   }
 }
 
 fn expect_to_show(seat: Seat, sewing: Sewing) {
-  expect seat.tab.texts(css("main h2")) == [title_of(seat.is_collar)]
+  expect seat.tab.texts(css("main h2")) == [seat.spot.heading]
   expect sewn(seat.tab).sum() == sewing.diamonds
   expect tally(seat.tab) == "0 dead ends · {sewing.hints.with_noun("hint", "hints")}"
   expect seat.tab.is_enabled("Undo") == (seat.undos > 0)
