@@ -45,6 +45,16 @@ pub type Standing = untouched | begun | finished | starred
 pub fn Standing.is_finished(self) -> Bool { self is :finished | :starred }
 
 pub fn RemnantBox.standing(self, remnant: Remnant) -> Standing {
+  spec has_no_counts = @work(remnant).dead_ends() == 0 and @work(remnant).hints() == 0
+  claim (result == :starred) == (result.is_finished() and has_no_counts)
+
+  // stock.tests cuts every remnant, so pattern_of always does return.
+  claim if pattern_of(remnant) returns pattern {
+    shown = @work(remnant).panel(pattern)
+    (result == :untouched) == (shown.diamonds.is_empty() and has_no_counts)
+      and (result == :untouched or result.is_finished() == shown.is_finished())
+  }
+
   work = @work(remnant)
 
   // Most remnants have no work, and needn't be cut.
@@ -87,6 +97,10 @@ pub fn RemnantBox.next_unfinished(self, current: Remnant) -> Remnant? {
   }
 
   for passed in 0..last_number {
+    invariant every it: Remnant {
+      if it.grade == current.grade and skipped(current, it) < passed { @standing(it).is_finished() }
+    }
+
     next = Remnant { ..current, number: (current.number + passed) % last_number + 1 }
     if not @standing(next).is_finished() { return next }
   }

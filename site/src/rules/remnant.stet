@@ -19,7 +19,9 @@ Remnant is Json
 pub fn Grade.remnants(self) -> List<Remnant> {
   claim every it: Remnant { result.has(it) == (it.grade == self) }
 
-  List.filled_by(last_number, index => Remnant { grade: self, number: index + 1 })
+  all = List.filled_by(last_number, index => Remnant { grade: self, number: index + 1 })
+  prove every it: Remnant { it.grade != self or all[it.number - 1] == it }
+  all
 }
 
 pub fn Remnant.title(self) -> Text { "{@grade.title} remnant {@number}" }

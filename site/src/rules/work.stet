@@ -48,7 +48,7 @@ fn rescued_count(saved: json.Node, name: Str) -> Int {
   count.as_int() else impossible_count
 }
 
-// Work in a tenth of the text. Unpacked, a full box of remnants wouldn't fit in a browser's storage.
+// Work in a tenth of the text. Unpacked, a full box wouldn't fit in a browser's storage.
 pub data PackedWork { diamonds: List<Int> = [], dead_ends: Int = 0, hints: Int = 0 }
 PackedWork is Json
 
