@@ -40,6 +40,12 @@ test "a remnant that's finished by hints has no star, and offers the next unfini
   expect heading(tab) == "Easy remnant 2" and tab.address() == "/?remnant=easy-2"
 }
 
+test "the box is offered instead once the whole grade is finished" {
+  set_time_limit(120s)
+  tab = open_with_box("/?remnant=easy-5", box_with(easy(5).grade.remnants()))
+  expect tab.texts(css(".verdict button")) == ["Lay it flat", "Remnants"]
+}
+
 fn drawing(tab: BrowserTab) -> List<Text?> {
   [
     tab.attribute(css("#board .hem"), "d"),

@@ -1,5 +1,7 @@
 import ../rules/pieces { Piece, whole_coat }
-import ../rules/samples { diamond, finished, solution }
+import ../rules/remnant { Grade }
+import ../rules/samples { diamond, finished, solution, way_to_finish }
+import ../rules/stock { pattern_of }
 
 test "a button is one whole cube" {
   faces = stack(covering(Cut.from_chart(0, 0, "ooo\noOo"), []))
@@ -34,6 +36,14 @@ test "however the pieces are finished, each rises whole, and so does the coat" (
   }
 
   expect_to_rise_whole(whole_coat, all_sewn)
+}
+
+test "every remnant rises whole" {
+  set_time_limit(120s)
+  for remnant in each(Grade.easy, :medium, :hard).remnants() {
+    pattern = pattern_of(remnant)
+    expect_to_rise_whole(pattern.cut, way_to_finish(pattern))
+  }
 }
 
 // Each diamond has one face that lies on it, and each corner of the cloth has one vertex.
