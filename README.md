@@ -12,6 +12,7 @@ It's written in Stet, whose pages are experimental. It has been tried only in Ch
     stet run --watch    # serves the page, and prints its address
     stet prove          # proves the claims
     stet test           # runs the tests, some of which need Chromium
+    stet test --scripts # also times the built page with a full box of remnants
     stet release        # writes the site to site/dist
 
 ## Playing
@@ -89,7 +90,7 @@ These are proved for any cloth, and not just for the ten panels. The files are i
 | A hint that sews gives a true reason: one of its triangles had no other free neighbor, or else every free triangle had a choice. | hint.stet |
 | Every way of finishing a panel takes the same number of each color. | colors.stet |
 
-These are proved of the page's own moves, on each of the ten panels and whatever was saved.
+These are proved of the page's own moves, on any panel or remnant and whatever was saved.
 
 | What's proved | Where |
 |-|-|
@@ -98,13 +99,25 @@ These are proved of the page's own moves, on each of the ten panels and whatever
 | Undo brings back exactly the diamonds from before the last move, and Redo those from after it. | work.stet |
 | Each hint is counted once, and so is each stitch that turns an open panel into a dead end. No move lowers a count. | work.stet |
 | Fresh work has its star. A move costs it if, and only if, it takes a hint or leaves the panel at a dead end. | work.stet |
-| The text that's saved reads back as the same diamonds and counts. | progress.stet |
+| The text that's saved reads back as the same diamonds and counts. | progress.stet, box.stet |
 | No panel is started over until the player has said yes. | ../app.stet |
 
+These are proved of the remnants. They take it that cutting one ends without a panic, which a test
+shows for all 2,997.
+
+| What's proved | Where |
+|-|-|
+| Every remnant can be finished. | pattern.stet |
+| The name in a link reads back as its remnant, and no other text does. | remnant.stet |
+| Putting one remnant's work in the box keeps just that work, and changes no other remnant's. | box.stet |
+| A remnant is untouched if, and only if, it shows no diamonds, dead ends or hints. A touched one is finished when its cloth is covered, and starred if it also has neither count. | box.stet |
+| "Surprise me" chooses among exactly the grade's untouched remnants, less the open one. | box.stet |
+| The next remnant is the grade's first unfinished number, going round. There's one unless all are finished. | box.stet |
+
 **No way of finishing tears the cubes.** That's proved, in site/src/cubes/terrain.stet, for any cut
-that has one finish with no tear. A test supplies that one for each panel and for the whole coat.
+that has one finish with no tear. A test supplies that one for each panel, each remnant and the coat.
 The proof takes it that building the cubes ends without a panic, and doesn't say that every diamond
-gets a face. Both are tested on random finishes.
+gets a face. Both are tested on random finishes of the coat, and on one finish of every remnant.
 
 These are checked as the page is built:
 
@@ -112,11 +125,17 @@ These are checked as the page is built:
 - No handler saves anything except by a move, by Start over or by opening a panel (the claims in
   app.stet).
 
+These are tested on every one of the 2,997 remnants:
+
+- It meets its grade, and has the shape and size given above.
+- No other has its cloth or its outline, even turned or flipped.
+- It's still the remnant that was first released.
+
 These are only tested:
 
 - game.stet, where the proofs stop: that it passes the open panel's work to a move, saves what comes
   back, leaves the work alone when a panel is opened, and clears Undo and a hint's marks just when
-  it should.
+  it should. Also that it follows the address, and keeps the coat's work and the remnants' apart.
 - The browser's storage, rescuing a damaged save, and carrying on from an earlier version's save.
   The test of a crash only checks that the coat isn't kept where a crash could take it.
 - Undo and Redo over several steps.
@@ -126,7 +145,7 @@ These are only tested:
 - When a hint has to choose which diamonds to unpick, it keeps the older ones.
 - The cubes match the diamonds before they tilt.
 - The page itself: that it draws and says what the rules found, that it adds up the coat's counts
-  and stars, and its buttons, gestures and keys.
+  and stars, the box's list and counts, its speed, and its buttons, gestures and keys.
 
 ## The code
 
@@ -134,9 +153,14 @@ In site/src, rules/ has the puzzle, shapes/ has its flat geometry and the gestur
 the landscape. None of those has a var or a view. game.stet has the state, and views/ draws it. The
 panels are charts of text in rules/pieces.stet.
 
-The page uses Stet's look, icons, dialogs, shortcuts and undo history. It leaves out these parts:
+rules/bolt.stet cuts a remnant from a seed, and rules/stock.stet lists the seeds that passed
+inspection. Links and saved work rely on both, so neither may change what it gives.
+
+The page uses Stet's look, icons, dialogs, toasts, shortcuts and undo history. It leaves out these:
 
 - extra/zoomable, since a drag has to sew the cloth or turn the cubes, and not pan them.
-- Tabs, since panels are picked from a picture of the coat, and not from a row.
-- Toasts, since the verdict has to stay for as long as it's true.
+- Tabs, since panels are picked from a picture of the coat, and not from a row. The box shows all
+  three grades at once, so a grade is a radio button.
+- extra/data_table, since the box is a list of buttons in a fixed order, with no columns to sort.
+- Toasts for the verdict or a wrong address, which have to stay for as long as they're true.
 - Tooltips, since the tools are labeled in words.
