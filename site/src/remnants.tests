@@ -71,6 +71,7 @@ test "a link shows the same cloth to another player, with their own work" {
   sender.reload()
   expect sewn(sender).sum() == 3 and tally(sender) == "0 dead ends · 3 hints"
 
+  for button in ["How to play", "Back to the remnant"] { friend.click(button) }
   friend.press("h")
   expect tally(friend) == "0 dead ends · 1 hint"
   friend.visit("/")

@@ -15,7 +15,7 @@ fieldset small { grid-column: 1 / -1 }
 .pick { display: flex; align-items: end; gap: 0.5rem }
 .pick label { flex: 1; min-width: 0 }
 .pick input { width: 100%; min-width: 0 }
-#refusal { min-height: 1.5em; color: #ffa39e }
+#refusal { display: block; min-height: 1.5em; color: #ffa39e }
 
 .shelf { margin: 0; padding: 0.6rem 0; border-top: 1px dashed #5a4368 }
 .shelf header { flex-wrap: wrap }

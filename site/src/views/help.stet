@@ -2,6 +2,7 @@
 import widgets/dialog
 import widgets/shortcuts
 import ../commands
+import ../game
 import ../rules/cut { Cut, diamond_at }
 import ../rules/grid { Diamond }
 import ../rules/outlook { survey }
@@ -19,7 +20,9 @@ pub view Help(on.close) {
   <dialog.Dialog class="help" aria-label="How to play" on.close={on.close()}>
     <header>
       <h2>"How to play"</h2>
-      <button class="primary" on.click={on.close()}>"Back to the coat"</button>
+      <button class="primary" on.click={on.close()}>
+        if game.open_remnant is none { "Back to the coat" } else { "Back to the remnant" }
+      </button>
     </header>
     <div class="figures">
       <Figure diamonds={good_start}>
