@@ -15,6 +15,13 @@ It's written in Stet, whose pages are experimental. It has been tried only in Ch
     stet test --scripts # also times the built page with a full box of remnants
     stet release        # writes the site to site/dist
 
+## A question for the owner
+
+**What should Hint do when the pinned diamonds make a dead end by themselves?** It can't both leave
+them alone and leave the panel possible to finish, as a hint always must. For now it asks first. On a
+yes, it takes out only the pins that it must, keeping those in older diamonds, and unpicks what was
+under them. Undo brings both back. On a no, nothing changes and no hint is counted.
+
 ## Playing
 
 - **Sew** by pressing where two triangles meet, or drag to sew a run. Press a diamond to unpick it.
@@ -32,7 +39,26 @@ It's written in Stet, whose pages are experimental. It has been tried only in Ch
   changes that panel.
 - **A save that's been edited** keeps every part that can be read, and the diamonds that fit. A count
   that isn't a whole number from 0 to 4,294,967,295, where counting stops, is read as 1, so it earns
-  no star. A dead end that it left uncounted is counted if a move ends there.
+  no star. A dead end that it left uncounted is counted if a move that sews or unpicks ends there.
+
+## Pins
+
+A pin keeps a diamond sewn, on the coat's panels and on remnants. A diamond stays sewn for as long as
+it's pinned, and a pin is always in a sewn diamond.
+
+- **Pin** with "Pins", beside Hint. While that's on, a press or Enter pins or unpins a sewn diamond,
+  and nothing is sewn by hand. It's off whenever a panel opens. P pins or unpins the diamond under
+  the cursor, with the button on or off.
+- **Pressing a pinned diamond** with Pins off leaves it sewn, and the page says that it's pinned.
+- **A hint** at a dead end keeps the pinned diamonds first, and then each of the others that it can,
+  from the oldest on. So none that it unpicks could have stayed. If the pinned ones make a dead end
+  by themselves, it asks first, as above.
+- **Pinning and unpinning are moves,** for Undo and Redo. They never sew or unpick, count as neither
+  hints nor dead ends, and cost no star. Start over takes out the pins with the diamonds.
+- **Pins show** on flat cloth, which includes the whole coat laid flat, but not on the small coat or
+  the cubes. Pinning doesn't tilt a finished panel that was laid flat.
+- **Pins are saved** with the work, and shared by tabs. A save from before pins has none. A saved pin
+  that's junk, or has no diamond under it, is dropped, and nothing else is lost.
 
 ## Remnants
 
