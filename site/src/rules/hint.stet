@@ -1,4 +1,5 @@
-// A hint sews one more diamond, or at a dead end unpicks the ones that are in the way.
+// A hint sews one more diamond, or at a dead end unpicks the ones that are in the way. It
+// spares pinned diamonds, unless they make a dead end by themselves.
 import ./grid { Diamond, Triangle }
 import ./outlook { survey }
 import ./panel { Panel, can_finish, finishes }
@@ -55,7 +56,25 @@ spec fn grows_into(panel: Panel, finished: Panel) -> Bool {
   identical(finished.cloth, panel.cloth) and finished.is_finished() and keeps_all
 }
 
-pub fn take_hint(edit panel: Panel) -> Hint? {
+// The diamonds that stay are in the order that they were sewn, by which the next hint knows the
+// older ones.
+spec fn keeps_order(before: Panel, after: Panel) -> Bool {
+  after.diamonds == before.diamonds.filter(diamond => after.diamonds.has(diamond))
+}
+
+// A pinned diamond goes only if no finished panel has both it and the pinned ones that stay.
+pub spec fn spares_pins(pins: [Diamond], before: Panel, after: Panel) -> Bool {
+  every finished: Panel {
+    has_those_left = every pin in pins { not after.diamonds.has(pin) or finished.diamonds.has(pin) }
+    if identical(finished.cloth, before.cloth) and finished.is_finished() and has_those_left {
+      every pin in pins {
+        if before.diamonds.has(pin) and finished.diamonds.has(pin) { after.diamonds.has(pin) }
+      }
+    }
+  }
+}
+
+pub fn take_hint(edit panel: Panel, pins: [Diamond] = []) -> Hint? {
   // A hint always leaves the panel possible to finish.
   claim if result is none { identical(panel, old panel) } else { can_finish(panel) }
 
@@ -68,6 +87,9 @@ pub fn take_hint(edit panel: Panel) -> Hint? {
   claim identical(panel.cloth, old panel.cloth)
   claim if result is some(hint) { is_truthful(hint, old panel, panel) }
 
+  claim spares_pins(pins, old panel, panel)
+  claim if result is some(:unpicked(_)) { keeps_order(old panel, panel) }
+
   match survey(panel) {
     :open(rest) => {
       // The tightest corner is where a person would look next.
@@ -78,7 +100,7 @@ pub fn take_hint(edit panel: Panel) -> Hint? {
       :sewed(diamond, is_forced)
     }
     :dead_end(_) => {
-      mended = try salvage(panel)
+      mended = try salvage(panel, pins)
       removed = panel.diamonds.filter(diamond => not mended.diamonds.has(diamond))
       panel = mended
       :unpicked(removed)
@@ -86,29 +108,44 @@ pub fn take_hint(edit panel: Panel) -> Hint? {
   }
 }
 
-// Sews the panel again from the start, leaving out each diamond that would make a dead end.
-fn salvage(panel: Panel) -> Panel? {
+// Sews the panel again from the start, pinned diamonds first, leaving out each diamond that would
+// make a dead end.
+fn salvage(panel: Panel, pins: [Diamond]) -> Panel? {
   claim (result is none) == not can_finish(Panel(panel.cloth))
   claim if result is some(kept) { can_finish(kept) and identical(kept.cloth, panel.cloth) }
-  claim if result is some(kept) {
-    every diamond in kept.diamonds { panel.diamonds.has(diamond) }
-  }
-
+  claim if result is some(kept) { keeps_order(panel, kept) and spares_pins(pins, panel, kept) }
   claim if result is some(kept) {
     every diamond in panel.diamonds { kept.diamonds.has(diamond) or is_in_the_way(diamond, kept) }
   }
 
   var kept = Panel(panel.cloth)
   if survey(kept) is :dead_end(_) { return none }
-  for index, diamond in panel.diamonds {
-    invariant identical(kept.cloth, panel.cloth) and can_finish(kept)
-    invariant every other in kept.diamonds { panel.diamonds[..index].has(other) }
-    invariant every done in panel.diamonds[..index] {
+  sew_safe_ones(edit kept, panel.diamonds.filter(diamond => pins.has(diamond)))
+  sew_safe_ones(edit kept, panel.diamonds.filter(diamond => not pins.has(diamond)))
+
+  // A pin doesn't make its diamond any older, so they go back in the order that they were sewn.
+  Panel.sewn(panel.cloth, panel.diamonds.filter(diamond => kept.diamonds.has(diamond)))
+}
+
+fn sew_safe_ones(edit kept: Panel, diamonds: [Diamond]) {
+  proved require can_finish(kept)
+  claim identical(kept.cloth, old kept.cloth) and can_finish(kept)
+  claim every diamond in old kept.diamonds { kept.diamonds.has(diamond) }
+  claim every diamond in kept.diamonds { (old kept.diamonds).has(diamond) or diamonds.has(diamond) }
+  claim every diamond in diamonds { kept.diamonds.has(diamond) or is_in_the_way(diamond, kept) }
+
+  for index, diamond in diamonds {
+    invariant identical(kept.cloth, old kept.cloth) and can_finish(kept)
+    invariant every other in old kept.diamonds { kept.diamonds.has(other) }
+    invariant every other in kept.diamonds {
+      (old kept.diamonds).has(other) or diamonds[..index].has(other)
+    }
+
+    invariant every done in diamonds[..index] {
       kept.diamonds.has(done) or is_in_the_way(done, kept)
     }
 
     var trial = kept
-    prove trial.fits(diamond)
     _ = trial.sew(diamond)
     prove every finished: Panel {
       if grows_into(trial, finished) { can_finish(trial) }
@@ -118,8 +155,6 @@ fn salvage(panel: Panel) -> Panel? {
 
     if survey(trial) is :open(_) { kept = trial }
   }
-
-  kept
 }
 
 proof fn shows_a_way(panel: Panel, finished: Panel) {

@@ -1,3 +1,4 @@
+import random
 import ./model
 import ./pieces { Piece }
 import ./samples { diamond, drawn, half_sewn, hexagon, muddled, ways_to_finish }
@@ -51,6 +52,30 @@ test "on the real pieces, a hint unpicks just what couldn't join the older work"
   if mistakes.is_empty() { return }
   expect take_hint(edit panel) == some(:unpicked(mistakes))
   expect panel.diamonds == kept
+}
+
+test "a hint unpicks an older diamond to spare a pinned one, but not if both are pinned" {
+  (older, newer) = (diamond(13, 7, :upright), diamond(13, 9, :right))
+  var panel = Panel.sewn(Piece.left_cuff.cut().cloth, [older, newer])
+  (pins, gone) = each(([newer][..], older), ([older][..], newer), ([newer, older][..], newer))
+  expect take_hint(edit panel, pins: pins) == some(:unpicked([gone]))
+}
+
+test "on the real pieces, a hint keeps the pinned work, then the older, and all in its order" (
+  piece: Piece,
+  seed: u32,
+) {
+  var panel = muddled(piece, seed), rng = random.new(seed), kept = List<Diamond>()
+  sewn = copy panel.diamonds
+  pins = rng.sample(sewn, rng.below(sewn.size + 1))
+  for next in sewn.sorted_by(it => not pins.has(it)) {
+    if model.pairings(model.uncovered(panel.cloth, kept + [next])) > 0 { kept.push(next) }
+  }
+
+  if kept.size == sewn.size { return }
+  expect take_hint(edit panel, pins: pins) == some(:unpicked(sewn.filter(it => not kept.has(it))))
+  expect panel.diamonds == sewn.filter(it => kept.has(it))
+  if model.pairings(model.uncovered(panel.cloth, pins)) > 0 { expect pins.all(it => kept.has(it)) }
 }
 
 test "on the real pieces, hints give true reasons all the way to the finish" (
