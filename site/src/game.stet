@@ -4,14 +4,13 @@ import storage
 import extra/undo { History }
 import ./cubes/landscape
 import ./rules/box { RemnantBox }
-import ./rules/grid { Diamond }
 import ./rules/hint { Hint }
 import ./rules/outlook { survey }
 import ./rules/pieces { Piece }
 import ./rules/progress { Progress }
 import ./rules/remnant { Remnant }
 import ./rules/stock { pattern_of }
-import ./rules/work { Move, Work }
+import ./rules/work { Move, Snapshot, Work }
 
 // Earlier versions saved the coat in :local. It's carried on from there, until the first save here.
 var earlier_coat: Progress = read_earlier_coat() else Progress {}
@@ -43,7 +42,7 @@ pub var open_remnant: Remnant? = @addressed
 
 // This is none once any other move has followed the hint.
 pub var latest_hint: Hint? = none
-var history = History<List<Diamond>>.new()
+var history = History<Snapshot>.new()
 var wants_trouble_shown = false
 var wants_flat = false
 var wants_whole_coat = true

@@ -64,3 +64,20 @@ test "a remnant that doesn't exist is dropped, and only text that isn't JSON is 
   expect RemnantBox.from_save(text.replace(`"number":9`, `"number":1000`)) == box_with([easy(10)])
   expect RemnantBox.from_save(`{"works":[[`) is none
 }
+
+test "junk for one pin costs just that pin, and junk for them all costs just the pins" {
+  (sewn, flaws) = (way_to_finish(pattern_of(easy(9))), junk + ["-7", "99999999"])
+  codes = sewn[..3].map(it => it.code())
+  (sound, left) = each((json.encode(codes[0]), sewn[1..3]), (json.encode(codes), sewn[..0]))
+  var box = RemnantBox()
+  box.keep(easy(9), saved_work(sewn, pins: sewn[..3]))
+  (head, some(tail)) = json.encode(box).cut_text(`"pins":`) else panic("no pins were saved")
+  found = RemnantBox.from_save(head + `"pins":` + tail.replace(sound, flaws[each(0..flaws.size)]))
+  expect found?.work(easy(9)) == saved_work(sewn, pins: left)
+}
+
+test "a box from before pins has none" {
+  text = `{"works":[[{"grade":"easy","number":1},{"diamonds":[40161],"dead_ends":2,"hints":3}]]}`
+  expect RemnantBox.from_save(text)?.work(easy(1))
+    == saved_work([diamond(4, 16, :upright)], dead_ends: 2, hints: 3)
+}

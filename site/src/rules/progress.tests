@@ -41,3 +41,18 @@ test "a damaged save may lack parts too, and only text that isn't JSON is given 
   expect Progress.from_save(`{"last_opened":"waist","works":[],"works":[]}`) is not none
   expect Progress.from_save(`{"works":[["waist",`) is none
 }
+
+test "junk for one pin costs just that pin, and junk for them all costs just the pins" {
+  (sewn, flaw) = (solution(:collar), junk[each(0..junk.size)])
+  (sound, left) = each((json.encode(sewn[0]), sewn[1..3]), (json.encode(sewn[..3]), sewn[..0]))
+  saved = Progress { works: Map.of([Piece.collar], it => (it, saved_work(sewn, pins: sewn[..3]))) }
+  (head, some(tail)) = json.encode(saved).cut_text(`"pins":`) else panic("no pins were saved")
+  found = Progress.from_save(head + `"pins":` + tail.replace(sound, flaw))
+  expect found?.work(:collar) == saved_work(sewn, pins: left)
+}
+
+test "a save from before pins has none" {
+  sewn = solution(:collar)[..2]
+  text = `{"works":[["collar",{"diamonds":` + json.encode(sewn) + `,"dead_ends":2,"hints":3}]]}`
+  expect Progress.from_save(text)?.work(:collar) == saved_work(sewn, dead_ends: 2, hints: 3)
+}

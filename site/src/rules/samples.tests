@@ -106,8 +106,14 @@ pub fn shuffled_diamonds(panel: Panel, seed: u32) -> List<Diamond> {
 }
 
 // Reads a Work from text, as the page does, since nothing else can set its counts.
-pub fn saved_work(diamonds: [Diamond], dead_ends: Int = 0, hints: Int = 0) -> Work {
-  text = "\{\"diamonds\":{json.encode(diamonds)},\"dead_ends\":{dead_ends},\"hints\":{hints}}"
+pub fn saved_work(
+  diamonds: [Diamond],
+  dead_ends: Int = 0,
+  hints: Int = 0,
+  pins: [Diamond] = [],
+) -> Work {
+  counts = "\"dead_ends\":{dead_ends},\"hints\":{hints}"
+  text = "\{\"diamonds\":{json.encode(diamonds)},\"pins\":{json.encode(pins)},{counts}}"
   json.try_decode<Work>(text) else panic("the work can't be read")
 }
 

@@ -1,9 +1,9 @@
-// One attempt at a panel: its diamonds, the counts that decide its star, and the moves that change
-// them.
+// One attempt at a panel: its diamonds and their pins, the counts that decide its star, and the
+// moves that change them.
 import json { Json }
 import extra/undo { History }
 import ./grid { Diamond }
-import ./hint { Hint, is_truthful, take_hint }
+import ./hint { Hint, is_truthful, spares_pins, take_hint }
 import ./outlook { survey }
 import ./panel { Panel, can_finish }
 import ./pattern { Pattern }
@@ -14,7 +14,12 @@ pub type Count = u32
 // What an impossible count in a save is read as. Reading it as none would give a star for it.
 const impossible_count = 1
 
-pub type Work { diamonds: List<Diamond> = [], saved_dead_ends: Int = 0, saved_hints: Int = 0 }
+pub type Work {
+  diamonds: List<Diamond> = [],
+  saved_pins: List<Diamond> = [],
+  saved_dead_ends: Int = 0,
+  saved_hints: Int = 0,
+}
   // Nothing lowers a count, so a star that's lost stays lost. Starting over takes a new Work.
   claim every method {
     @dead_ends() >= (old self).dead_ends() and @hints() >= (old self).hints()
@@ -22,6 +27,7 @@ pub type Work { diamonds: List<Diamond> = [], saved_dead_ends: Int = 0, saved_hi
   claim every method { (old self).is_flawless() or not @is_flawless() }
 
 pub Work is Json {
+  saved_pins as "pins"
   saved_dead_ends as "dead_ends"
   saved_hints as "hints"
 }
@@ -35,12 +41,22 @@ pub fn Work.new() -> Work {
 
 // What's left of work whose saved text may be damaged.
 pub fn Work.rescued(saved: json.Node) -> Work {
-  listed = saved.at("diamonds").as_list() else json.no_items
   Work {
-    diamonds: listed.filter_map(item => json.try_decode<Diamond>(item.json())),
+    diamonds: rescued_diamonds(saved, "diamonds"),
+    saved_pins: rescued_diamonds(saved, "pins"),
     saved_dead_ends: rescued_count(saved, "dead_ends"),
     saved_hints: rescued_count(saved, "hints"),
   }
+}
+
+fn rescued_diamonds(saved: json.Node, name: Str) -> List<Diamond> {
+  listed = saved.at(name).as_list() else json.no_items
+  listed.filter_map(item => json.try_decode<Diamond>(item.json()))
+}
+
+fn rescued_codes(saved: json.Node, name: Str) -> List<Int> {
+  listed = saved.at(name).as_list() else json.no_items
+  listed.filter_map(item => item.as_int())
 }
 
 fn rescued_count(saved: json.Node, name: Str) -> Int {
@@ -49,25 +65,33 @@ fn rescued_count(saved: json.Node, name: Str) -> Int {
 }
 
 // Work in a tenth of the text. Unpacked, a full box wouldn't fit in a browser's storage.
-pub data PackedWork { diamonds: List<Int> = [], dead_ends: Int = 0, hints: Int = 0 }
+pub data PackedWork {
+  diamonds: List<Int> = [],
+  pins: List<Int> = [],
+  dead_ends: Int = 0,
+  hints: Int = 0,
+}
+
 PackedWork is Json
 
 pub fn Work.packed(self) -> PackedWork {
   claim result.unpacked() == self
 
   diamonds = @diamonds.map(diamond => diamond.code())
-  PackedWork { diamonds, dead_ends: @saved_dead_ends, hints: @saved_hints }
+  pins = @saved_pins.map(diamond => diamond.code())
+  PackedWork { diamonds, pins, dead_ends: @saved_dead_ends, hints: @saved_hints }
 }
 
 pub fn PackedWork.unpacked(self) -> Work {
   diamonds = @diamonds.filter_map(Diamond.from_code)
-  Work { diamonds, saved_dead_ends: @dead_ends, saved_hints: @hints }
+  saved_pins = @pins.filter_map(Diamond.from_code)
+  Work { diamonds, saved_pins, saved_dead_ends: @dead_ends, saved_hints: @hints }
 }
 
 pub fn PackedWork.rescued(saved: json.Node) -> PackedWork {
-  listed = saved.at("diamonds").as_list() else json.no_items
   PackedWork {
-    diamonds: listed.filter_map(item => item.as_int()),
+    diamonds: rescued_codes(saved, "diamonds"),
+    pins: rescued_codes(saved, "pins"),
     dead_ends: rescued_count(saved, "dead_ends"),
     hints: rescued_count(saved, "hints"),
   }
@@ -75,6 +99,13 @@ pub fn PackedWork.rescued(saved: json.Node) -> PackedWork {
 
 // Saved text may have been edited, so each diamond is sewn afresh, and dropped if it doesn't fit.
 pub fn Work.panel(self, pattern: Pattern) -> Panel { Panel.sewn(pattern.cut.cloth, @diamonds) }
+
+// The diamonds that are pinned. A saved pin with no diamond under it is dropped.
+pub fn Work.pins(self, pattern: Pattern) -> List<Diamond> {
+  claim every pin in result { @panel(pattern).diamonds.has(pin) }
+
+  @panel(pattern).diamonds.filter(diamond => @saved_pins.has(diamond))
+}
 
 pub fn Work.dead_ends(self) -> Count { count_from(@saved_dead_ends) }
 
@@ -88,23 +119,29 @@ fn count_from(saved: Int) -> Count {
 
 pub fn Work.is_flawless(self) -> Bool { @dead_ends() == 0 and @hints() == 0 }
 
-pub type Move = sew(Diamond) | unpick(Diamond) | hint | undo | redo
+pub type Move = sew(Diamond) | unpick(Diamond) | pin(Diamond) | unpin(Diamond) | hint | undo | redo
 pub type Outcome = refused | made | hinted(Hint)
+
+// What Undo and Redo bring back.
+pub data Snapshot { diamonds: List<Diamond>, pins: List<Diamond> }
 
 // The claims are about the panel as it's rebuilt from the work, since that's what the page shows.
 pub fn Work.play(
   edit self,
   move: Move,
   pattern: Pattern,
-  edit history: History<List<Diamond>>,
+  edit history: History<Snapshot>,
 ) -> Outcome {
   spec before = (old self).panel(pattern)
+  spec pins_before = (old self).pins(pattern)
   claim terminates
   claim never panics except ["deep recursion"]
 
   claim (result == :refused) == match move {
     :sew(diamond) => not before.fits(diamond)
-    :unpick(diamond) => not before.diamonds.has(diamond)
+    :unpick(diamond) => not before.diamonds.has(diamond) or pins_before.has(diamond)
+    :pin(diamond) => not before.diamonds.has(diamond) or pins_before.has(diamond)
+    :unpin(diamond) => not pins_before.has(diamond)
     :hint => before.is_finished()
     :undo => not (old history).can_undo()
     :redo => not (old history).can_redo()
@@ -117,29 +154,60 @@ pub fn Work.play(
       move == :hint and can_finish(@panel(pattern)) and is_truthful(hint, before, @panel(pattern))
   }
 
+  // A move changes no pin but its own, except that a hint may have to give some up.
+  claim if result != :refused {
+    every diamond: Diamond {
+      is_pinned = @pins(pattern).has(diamond)
+      match move {
+        :sew(_) | :unpick(_) => is_pinned == pins_before.has(diamond)
+        :pin(chosen) => is_pinned == (pins_before.has(diamond) or diamond == chosen)
+        :unpin(chosen) => is_pinned == (pins_before.has(diamond) and diamond != chosen)
+        :hint => is_pinned == (pins_before.has(diamond) and @panel(pattern).diamonds.has(diamond))
+        :undo | :redo => true
+      }
+    }
+  }
+
+  claim if move == :hint { spares_pins(pins_before, before, @panel(pattern)) }
+
+  // No move by hand loses a pinned diamond, and no pin costs anything.
+  claim if move is not :hint | :undo | :redo {
+    every pin in pins_before { @panel(pattern).diamonds.has(pin) }
+  }
+
+  claim if move is :pin(_) | :unpin(_) {
+    @dead_ends() == (old self).dead_ends() and @hints() == (old self).hints()
+  }
+
   // Each hint is counted, and so is each stitch that makes a dead end. Coming back to one isn't,
   // unless none has been counted.
   claim @hints() == counted((old self).hints(), result is :hinted(_))
   claim @dead_ends() == counted(
     (old self).dead_ends(),
-    result != :refused
+    @panel(pattern).diamonds != before.diamonds
       and not can_finish(@panel(pattern))
       and ((old self).dead_ends() == 0 or (move is :sew(_) and can_finish(before))),
   )
 
-  // A move loses the star if, and only if, it takes a hint or leaves a dead end.
+  // A move loses the star if, and only if, it takes a hint, or sews or unpicks and leaves a dead
+  // end.
   claim if result != :refused {
-    @is_flawless() == ((old self).is_flawless() and move != :hint and can_finish(@panel(pattern)))
+    @is_flawless()
+      == ((old self).is_flawless()
+        and move != :hint
+        and (can_finish(@panel(pattern)) or @panel(pattern).diamonds == before.diamonds))
   }
 
   start = @panel(pattern)
-  var panel = copy start
-  outcome = move.make(edit panel, edit history)
+  var panel = copy start, pins = @pins(pattern)
+  outcome = move.make(edit panel, edit pins, edit history)
   if outcome == :refused { return :refused }
 
   @diamonds = panel.diamonds
+  @saved_pins = panel.diamonds.filter(diamond => pins.has(diamond))
   if outcome is :hinted(_) { @saved_hints = one_more(@hints()) }
-  if is_dead_end(panel) and (@dead_ends() == 0 or (move is :sew(_) and not is_dead_end(start))) {
+  is_stuck = panel.diamonds != start.diamonds and is_dead_end(panel)
+  if is_stuck and (@dead_ends() == 0 or (move is :sew(_) and not is_dead_end(start))) {
     @saved_dead_ends = one_more(@dead_ends())
   }
 
@@ -147,27 +215,37 @@ pub fn Work.play(
   outcome
 }
 
-fn Move.make(self, edit panel: Panel, edit history: History<List<Diamond>>) -> Outcome {
-  var diamonds = copy panel.diamonds, outcome = Outcome.made
+fn Move.make(
+  self,
+  edit panel: Panel,
+  edit pins: List<Diamond>,
+  edit history: History<Snapshot>,
+) -> Outcome {
+  var snapshot = Snapshot { diamonds: panel.diamonds, pins }, outcome = Outcome.made
   match self {
     :sew(diamond) => if not panel.sew(diamond) { return :refused }
-    :unpick(diamond) if diamonds.has(diamond) => panel.unpick(diamond)
-    :unpick(_) => return :refused
-    :hint => outcome = :hinted(take_hint(edit panel) else return :refused)
+    :unpick(diamond) | :pin(diamond) if pins.has(diamond) or not panel.diamonds.has(diamond) =>
+      return :refused
+    :unpick(diamond) => panel.unpick(diamond)
+    :pin(diamond) => pins.push(diamond)
+    :unpin(diamond) if pins.has(diamond) => pins.retain(other => other != diamond)
+    :unpin(_) => return :refused
+    :hint => outcome = :hinted(take_hint(edit panel, pins: pins) else return :refused)
     :undo | :redo => {
       has_step = if self == :undo {
-        history.undo(edit diamonds)
+        history.undo(edit snapshot)
       } else {
-        history.redo(edit diamonds)
+        history.redo(edit snapshot)
       }
 
       if not has_step { return :refused }
-      panel = Panel.sewn(panel.cloth, diamonds)
+      panel = Panel.sewn(panel.cloth, snapshot.diamonds)
+      pins = snapshot.pins
       return :made
     }
   }
 
-  history.record(diamonds)
+  history.record(snapshot)
   outcome
 }
 
@@ -184,27 +262,32 @@ spec fn is_made(move: Move, before: Panel, after: Panel) -> Bool {
   match move {
     :sew(diamond) => after.diamonds == before.diamonds + [diamond]
     :unpick(diamond) => after.diamonds == before.diamonds.filter(other => other != diamond)
+    :pin(_) | :unpin(_) => after.diamonds == before.diamonds
     :hint => false
     :undo | :redo => true
   }
 }
 
-// Undo brings back exactly the panel from before a move, and Redo the one from after it. Nothing
-// calls this. It's code because a claim can't make a move.
+// Undo brings back exactly the diamonds and pins from before a move, and Redo those from after it.
+// Nothing calls this. It's code because a claim can't make a move.
 pub fn undo_and_redo_retrace(
   take work: Work,
   move: Move,
   pattern: Pattern,
-  take history: History<List<Diamond>>,
+  take history: History<Snapshot>,
 ) -> Bool {
   require history.max_steps > 0 and move != :undo
   claim result
 
-  before = work.panel(pattern).diamonds
+  before = work.snapshot(pattern)
   if work.play(move, pattern, edit history) == :refused { return true }
-  after = work.panel(pattern).diamonds
+  after = work.snapshot(pattern)
   _ = work.play(:undo, pattern, edit history)
-  is_undone = work.panel(pattern).diamonds == before
+  is_undone = work.snapshot(pattern) == before
   _ = work.play(:redo, pattern, edit history)
-  is_undone and work.panel(pattern).diamonds == after
+  is_undone and work.snapshot(pattern) == after
+}
+
+fn Work.snapshot(self, pattern: Pattern) -> Snapshot {
+  Snapshot { diamonds: @panel(pattern).diamonds, pins: @pins(pattern) }
 }
