@@ -42,6 +42,12 @@ pub var open_remnant: Remnant? = @addressed
 
 // This is none once any other move has followed the hint.
 pub var latest_hint: Hint? = none
+
+// While this is on, a press on the cloth pins or unpins.
+pub var is_pinning = false
+
+// The last thing tried was to unpick a pinned diamond.
+pub var has_met_pin = false
 var history = History<Snapshot>.new()
 var wants_trouble_shown = false
 var wants_flat = false
@@ -60,6 +66,7 @@ pub live work = if @open_remnant is some(it) { @remnants.work(it) } else { @coat
 pub live pattern = if @open_remnant is some(it) { pattern_of(it) } else { @piece.pattern() }
 pub live cut = @pattern.cut
 pub live panel = @work.panel(@pattern)
+pub live pins = @work.pins(@pattern)
 pub live outlook = survey(@panel)
 pub live is_dead_end = @outlook is :dead_end(_)
 pub live is_finished = @panel.is_finished()
@@ -113,7 +120,15 @@ task follow_address {
   turn_to(@addressed)
 }
 
+// Another tab's move can bring a panel out from behind the whole coat, and it opens with Pins off.
+task stop_pinning {
+  run while @shows_whole_coat
+
+  @is_pinning = false
+}
+
 fn turn_to(chosen: Remnant?) {
+  @is_pinning = false
   if chosen == @open_remnant { return }
   @open_remnant = chosen
   forget_moves()
@@ -122,11 +137,16 @@ fn turn_to(chosen: Remnant?) {
 pub fn play(move: Move) {
   // Another tab may have saved a move that this one hasn't heard of, and its counts must stand.
   if @open_remnant is none { @saved.read_again() } else { @saved_box.read_again() }
+  @has_met_pin = move is :unpick(diamond) and @pins.has(diamond)
+  sewn_before = copy @panel.diamonds
   var next = copy @work
   outcome = next.play(move, @pattern, edit @history)
   if outcome == :refused { return }
   keep(next)
   @latest_hint = if outcome is :hinted(given) { some(given) } else { none }
+
+  // A finished panel that's been laid flat stays so while it's being pinned.
+  if @panel.diamonds == sewn_before { return }
   @wants_flat = false
   if @open_remnant is none { @wants_whole_coat = @finished.size == Piece.all.size }
 
@@ -137,6 +157,11 @@ pub fn play(move: Move) {
 pub fn start_over() {
   keep(Work())
   forget_moves()
+}
+
+pub fn toggle_pinning() {
+  @is_pinning = not @is_pinning
+  @has_met_pin = false
 }
 
 pub fn toggle_trouble() {
@@ -177,5 +202,6 @@ fn forget_moves() {
   @last_seen = @work
   @wants_flat = false
   @latest_hint = none
+  @has_met_pin = false
   @wants_trouble_shown = false
 }

@@ -166,7 +166,7 @@ test "a tab that hasn't yet heard of another's work on remnants doesn't erase it
 test "at any size, the longest title and the words on a wrong address leave all in sight" {
   set_time_limit(120s)
   tab = open_with_box(each("/?remnant=medium-998", "/?remnant=silk-3"), box_with([medium(998)]))
-  for (long, short) in [(568, 320), (660, 360), (932, 430), (640, 520), (1024, 768)] {
+  for (long, short) in [(568, 320), (660, 360), (932, 430), (640, 520), (900, 700), (1024, 768)] {
     for (width, height) in [(long, short), (short, long)] {
       tab.resize(width, height)
       boxes = tab.bounding_boxes(css(".no-such, main h2, .tools, .stage, .verdict"))

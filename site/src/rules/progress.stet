@@ -58,11 +58,12 @@ pub fn Progress.finished(self) -> List<Piece> {
 }
 
 // The work on all the pieces, added together.
-pub data Total { diamonds: List<Diamond>, dead_ends: Int, hints: Int }
+pub data Total { diamonds: List<Diamond>, pins: List<Diamond>, dead_ends: Int, hints: Int }
 
 pub fn Progress.total(self) -> Total {
   Total {
     diamonds: Piece.all.flat_map(piece => @work(piece).panel(piece.pattern()).diamonds),
+    pins: Piece.all.flat_map(piece => @work(piece).pins(piece.pattern())),
     dead_ends: @works.values().sum(work => Int(work.dead_ends())),
     hints: @works.values().sum(work => Int(work.hints())),
   }

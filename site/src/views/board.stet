@@ -4,7 +4,7 @@ import ../shapes/aim { Aim }
 import ../shapes/frame { Frame }
 import ../shapes/plane { Point }
 import ../shapes/stroke { Stroke }
-import ./cloth { Cloth, Ghost, HintMarks, Silk }
+import ./cloth { Cloth, Ghost, HintMarks, Pin, Silk }
 import ./trouble { TroubleSpot }
 
 const double_click_time = 500ms
@@ -23,15 +23,22 @@ pub view Board() {
   var is_using_keys = false
 
   live frame = Frame.showing(game.cut.extent())
-  live to_sew = @aim?.diamond(game.panel)
-  live to_unpick = if @aim is some(aim) { game.panel.diamond_on(aim.triangle) } else { none }
+  live to_sew = if game.is_pinning { none } else { @aim?.diamond(game.panel) }
+  live aimed_at = if @aim is some(aim) { game.panel.diamond_on(aim.triangle) } else { none }
 
   fn point_of(event: PointerEvent) -> Point {
     @frame.point_at(Point { x: event.x, y: event.y }, event.width, event.height)
   }
 
-  fn sew_or_unpick() {
-    if @to_unpick is some(diamond) {
+  fn toggle_pin() {
+    diamond = @aimed_at else return
+    game.play(if game.pins.has(diamond) { :unpin(diamond) } else { :pin(diamond) })
+  }
+
+  fn tap() {
+    if game.is_pinning {
+      toggle_pin()
+    } else if @aimed_at is some(diamond) {
       game.play(:unpick(diamond))
     } else if @to_sew is some(diamond) {
       game.play(:sew(diamond))
@@ -58,6 +65,7 @@ pub view Board() {
     crossed = moved.move_to(point, game.panel)
     if not moved.is_tap { @aim = none }
     @stroke = moved
+    if game.is_pinning { return }
 
     // A stroke stops at a dead end, so that the mistake is the last thing sewn.
     for diamond in crossed {
@@ -68,7 +76,7 @@ pub view Board() {
 
   fn release(event: PointerEvent) {
     if @stroke?.pointer != event.id { return }
-    if @stroke.take()?.is_tap == true { sew_or_unpick() }
+    if @stroke.take()?.is_tap == true { tap() }
   }
 
   // A finger leaves when it's lifted or interrupted.
@@ -102,7 +110,8 @@ pub view Board() {
       "ArrowUp" => step(-1, 0)
       "ArrowDown" => step(1, 0)
       "r" | "R" => @aim = @aim?.turned(game.panel)
-      "Enter" | " " => if not event.repeat { sew_or_unpick() }
+      "p" | "P" => if not event.repeat { toggle_pin() }
+      "Enter" | " " => if not event.repeat { tap() }
       else => return
     }
 
@@ -114,9 +123,9 @@ pub view Board() {
     id="board"
     viewBox={@frame.view_box()}
     role="application"
-    aria-label="The panel. Arrow keys move, R turns the diamond, and Enter sews or unpicks."
+    aria-label="The panel. Arrow keys move, R turns the diamond, Enter sews or unpicks, and P pins or unpins."
     tabindex="0"
-    class.can-press={@to_sew is not none or @to_unpick is not none}
+    class.can-press={@to_sew is not none or @aimed_at is not none}
     on.keydown={press_key(event)}
     on.pointerdown={press(event)}
     on.pointermove={move(event)}
@@ -127,10 +136,11 @@ pub view Board() {
   >
     <Cloth cut={game.cut}/>
     for diamond in game.panel.diamonds key diamond { <Silk diamond={diamond}/> }
+    for diamond in game.pins key diamond { <Pin diamond={diamond}/> }
     if game.latest_hint is some(hint) { <HintMarks hint={hint}/> }
     if game.shaded_pocket is some(pocket) { <TroubleSpot cut={game.cut} pocket={pocket}/> }
     if @to_sew is some(diamond) { <Ghost diamond={diamond}/> }
-    if @to_unpick is some(diamond) { <Ghost diamond={diamond} is_sewn={true}/> }
+    if @aimed_at is some(diamond) { <Ghost diamond={diamond} is_sewn={true}/> }
     if @is_using_keys and @aim is some(aim) {
       <polygon class="cursor" points={plane.polygon(plane.points(aim.triangle))}/>
     }
@@ -143,7 +153,8 @@ pub view Board() {
 fn describe(aim: Aim) -> Text {
   place = "Row {aim.triangle.row}, column {aim.triangle.column}"
   if game.panel.diamond_on(aim.triangle) is some(sewn) {
-    return "{place}: {sewn.lean().name} diamond sewn"
+    state = if game.pins.has(sewn) { "sewn and pinned" } else { "sewn" }
+    return "{place}: {sewn.lean().name} diamond {state}"
   }
 
   wanted = aim.diamond(game.panel) else return "{place}: no diamond fits"

@@ -15,6 +15,11 @@
 .unpicked { fill: none; stroke: var(--crimson); stroke-width: 2; stroke-linecap: round }
 .unpicked polygon { stroke-dasharray: 1 4 }
 
+/* A pin is pale with a dark edge, so that it stands out on every dye. */
+.pin { stroke: var(--ink); stroke-linejoin: round }
+.steel { fill: #e4eaf0; stroke-width: 1.2 }
+.head { fill: #fff; stroke-width: 2 }
+
 .felt { fill: #4a2a5c; stroke: var(--ink); stroke-linejoin: round }
 .shade { fill: var(--ink); opacity: 0.7 }
 .rim { fill: none; stroke: #8f7a94; stroke-opacity: 0.5; stroke-width: 1.5 }

@@ -43,6 +43,16 @@ pub view Silk(diamond: Diamond) {
   <g transform={placement(diamond)}><UprightSilk lean={diamond.lean()}/></g>
 }
 
+// A dressmaker's pin, which goes into the diamond and comes out again.
+pub view Pin(diamond: Diamond) {
+  <g class="pin" transform={placement(diamond)}>
+    <g transform="rotate(7)">
+      <path class="steel" d="M-1.9,-10H1.9V6H-1.9ZM-1.9,11H1.9V16L0,26L-1.9,16Z"/>
+      <circle class="head" cy="-13" r="7.5"/>
+    </g>
+  </g>
+}
+
 // One diamond, as a picture by itself.
 pub view Swatch(lean: Lean) {
   <svg viewBox="-36 -36 72 72" width="48" height="48" aria-hidden="true">
@@ -58,7 +68,7 @@ view UprightSilk(lean: Lean) {
   </g>
 }
 
-// Marks the diamond that a press would sew, or the one that it would unpick.
+// Marks the diamond that a press would sew, or the sewn one that it would act on.
 pub view Ghost(diamond: Diamond, is_sewn: Bool = false) {
   <polygon
     class="ghost-diamond lean-{diamond.lean().name}"

@@ -5,7 +5,7 @@ import ../rules/pieces { whole_coat }
 import ../shapes/frame { Frame }
 import ./banner { Banner }
 import ./chooser { RemnantsButton }
-import ./cloth { Cloth, Silk }
+import ./cloth { Cloth, Pin, Silk }
 import ./stage { Stage }
 import ./tools { Heading }
 import ./verdict { TiltButton }
@@ -23,6 +23,7 @@ pub view Finale() {
     >
       <Cloth cut={whole_coat}/>
       for diamond in @total.diamonds key diamond { <Silk diamond={diamond}/> }
+      for diamond in @total.pins key diamond { <Pin diamond={diamond}/> }
     </svg>
   </Stage>
   <Banner

@@ -2,8 +2,9 @@ header { display: flex; flex-wrap: wrap; align-items: center; justify-content: s
 h2 { margin: 0; font: 400 1.75rem var(--font-heading) }
 .tally { margin: 0; color: var(--chalk) }
 .tools { display: flex }
-button { background: none; color: var(--linen) }
+button { padding-inline: 0.6rem; background: none; color: var(--linen) }
 button:hover:enabled { background: #ffffff1a }
+button[aria-pressed="true"]:enabled { background: var(--gold); color: var(--ink) }
 
 @media (max-width: 40rem), (max-height: 32rem) and (orientation: landscape) {
   hgroup { display: flex; flex: 1; flex-direction: row; align-items: baseline; justify-content: space-between }

@@ -43,6 +43,9 @@ pub view Tools() {
       <button class="ghost" disabled={game.is_finished} on.click={game.play(:hint)}>
         <Icon name={icons.lightbulb}/>"Hint"
       </button>
+      <button class="ghost" aria-pressed={game.is_pinning} on.click={game.toggle_pinning()}>
+        <Icon name={icons.pin}/>"Pins"
+      </button>
       <button class="ghost" disabled={game.work == Work()} on.click={await start_over()}>
         <Icon name={icons.scissors}/>"Start over"
       </button>

@@ -1,0 +1,218 @@
+// A diamond is pinned, spared and saved as the ticket's cases say.
+import test_tabs { BrowserTab, css, open_tab, wait }
+import ./player {
+  ask_for, heading, open_with, point, progress_with, save_unheard, sew_by_hand, sewn, tally,
+  verdict,
+}
+import ./rules/grid { Diamond }
+import ./rules/outlook { survey }
+import ./rules/panel { Panel }
+import ./rules/pieces { Piece }
+import ./rules/samples { diamond, saved_work, solution }
+import ./shapes/plane
+
+with test_tabs
+
+// These two are on the left cuff, and together make a dead end.
+const crimson = diamond(13, 7, :upright)
+const gold = diamond(13, 9, :right)
+
+// These are on Easy remnant 1, and the third makes a dead end.
+const trio: List<Diamond> = [
+  diamond(4, 16, :upright),
+  diamond(8, 18, :left),
+  diamond(9, 17, :left),
+]
+
+fn press(tab: BrowserTab, diamonds: [Diamond]) { sew_by_hand(tab, diamonds) }
+
+fn pin(tab: BrowserTab, diamonds: [Diamond]) {
+  tab.click("Pins")
+  press(tab, diamonds)
+  tab.click("Pins")
+}
+
+fn is_pinning(tab: BrowserTab) -> Bool { tab.attribute("Pins", "aria-pressed") == "true" }
+
+// The board has just these diamonds, and just these pins.
+fn expect_board(tab: BrowserTab, diamonds: [Diamond], pins: [Diamond]) {
+  for (part, expected) in [("g:has(> .silk)", diamonds), (".pin", pins)] {
+    expect tab.count(css("#board {part}")) == expected.size
+    for it in expected {
+      expect tab.count(css("#board {part}[transform^='translate({plane.middle(it).svg()})']")) == 1
+    }
+  }
+}
+
+test "with Pins on nothing is sewn, and a pinned diamond stays until it's unpinned" {
+  tab = open_tab("/")
+  press(tab, [crimson])
+  expect not is_pinning(tab)
+  tab.click("Pins")
+  expect verdict(tab)[1] == "Press a diamond to pin or unpin it. Switch Pins off to sew."
+  press(tab, [crimson, gold])
+  expect is_pinning(tab) and tab.count(css(".ghost-diamond")) == 0
+  tab.pointer_down()
+  point(tab, 13.5, 12.0)
+  tab.pointer_up()
+  expect_board(tab, [crimson], [crimson])
+
+  tab.click("Pins")
+  press(tab, [crimson])
+  expect_board(tab, [crimson], [crimson])
+  expect tally(tab) == "0 dead ends · 0 hints"
+    and verdict(tab) == [
+      "Can be finished, with 21 diamonds to go",
+      "That diamond is pinned. To unpin it, switch Pins on and press it.",
+    ]
+
+  tab.press("p")
+  expect not tab.has_text(css(".verdict"), "pinned")
+  tab.press("enter")
+  expect_board(tab, [], [])
+  expect verdict(tab)[0] == "Can be finished, with 22 diamonds to go"
+}
+
+test "the keyboard pins with the button on or off, and the cursor says so" {
+  tab = open_tab("/")
+  tab.press_in(css("#board"), "right")
+  for key in ["p", "enter", "p", "enter"] { tab.press(key) }
+  expect tab.texts(css(".stage .sr-only")) == ["Row 12, column 7: left diamond sewn and pinned"]
+  tab.press_in("Pins", "enter")
+  tab.press_in(css("#board"), each("p", "enter"))
+  expect tab.texts(css(".stage .sr-only")) == ["Row 12, column 7: left diamond sewn"]
+  for key in ["down", "enter", "p"] { tab.press(key) }
+  expect_board(tab, [diamond(12, 8, :left)], [])
+}
+
+test "at a dead end, a hint unpicks the newer diamond, or the older if the newer is pinned" {
+  (pins, left) = each(([gold][..0], crimson), ([gold][..], gold))
+  tab = open_tab("/")
+  press(tab, [crimson, gold])
+  expect verdict(tab) == ["Dead end", "2 downward triangles must share only 1 free neighbor."]
+  pin(tab, pins)
+  tab.click("Hint")
+  expect_board(tab, [left], pins)
+  expect verdict(tab)[0] == "Can be finished, with 21 diamonds to go"
+  expect tally(tab) == "1 dead end · 1 hint"
+}
+
+test "on a remnant, a hint keeps the pinned diamonds, and then the older ones" {
+  (pins, left) = each((trio[2..], [trio[0], trio[2]]), (trio[1..], [trio[1], trio[2]]))
+  tab = open_tab("/?remnant=easy-1")
+  press(tab, trio[..2])
+  expect verdict(tab)[0] != "Dead end"
+  press(tab, trio[2..])
+  expect verdict(tab)[0] == "Dead end"
+  pin(tab, pins)
+  tab.click("Hint")
+  expect_board(tab, left, pins)
+  expect verdict(tab)[0] == "Can be finished, with 28 diamonds to go"
+}
+
+test "a pin is undone and redone, outlasts a reload and shows in a second tab" {
+  (address, it) = each(("/", crimson), ("/?remnant=easy-1", trio[0]))
+  tab = open_tab(address)
+  press(tab, [it])
+  tab.click("Pins")
+  press(tab, [it])
+  for (button, diamonds, pins) in [("Undo", 1, 0), ("Undo", 0, 0), ("Redo", 1, 0), ("Redo", 1, 1)] {
+    tab.click(button)
+    expect_board(tab, [it][..diamonds], [it][..pins])
+  }
+
+  tab.reload()
+  expect_board(tab, [it], [it])
+  expect not is_pinning(tab)
+  expect_board(open_tab(address), [it], [it])
+}
+
+test "a pinned panel earns its star, shows its pin only when flat, and loses it on starting over" {
+  set_time_limit(120s)
+  :open(rest) = survey(Panel.sewn(Piece.left_cuff.cut().cloth, [crimson])) else panic("a dead end")
+  tab = open_tab("/")
+  tab.set_frame_rate(4)
+  press(tab, [crimson])
+  pin(tab, [crimson])
+  press(tab, rest)
+  wait(4s)
+  expect verdict(tab)[0] == "Finished, with a star!"
+  expect tab.count(css("#relief")) == 1 and tab.count(css(".pin")) == 0
+  tab.click("Lay it flat")
+  wait(2s)
+  expect_board(tab, rest + [crimson], [crimson])
+
+  for button in ["Start over", "Unpick it all"] { tab.click(button) }
+  wait(1s)
+  press(tab, [crimson])
+  expect_board(tab, [crimson], [])
+}
+
+test "a pin that's edited into junk loses nothing else" {
+  tab = open_tab("/?remnant=easy-1")
+  press(tab, trio[..2])
+  pin(tab, trio[..2])
+  saved = tab.stored(:unsent, "harlequin-remnants") else ""
+  tab.store(:unsent, "harlequin-remnants", saved.replace(`"pins":[40161`, `"pins":["moth"`))
+  tab.reload()
+  expect_board(tab, trio[..2], [trio[1]])
+  expect tally(tab) == "0 dead ends · 0 hints"
+}
+
+test "Pins is off whenever a panel opens" {
+  tab = open_tab("/")
+  for way in 0..4 {
+    tab.click("Pins")
+    expect is_pinning(tab)
+    match way {
+      0 => tab.click("Collar")
+      1 => ask_for(tab, "Easy", "7")
+      2 => tab.back()
+      else => tab.forward()
+    }
+
+    expect not is_pinning(tab)
+  }
+}
+
+test "a finished coat's panel stays flat while it's pinned, and the flat coat shows the pin" {
+  set_time_limit(120s)
+  tab = open_with(progress_with(Piece.all))
+  tab.set_reduced_motion(true)
+  for button in ["Left cuff, starred", "Lay it flat", "Pins"] { tab.click(button) }
+  press(tab, solution(:left_cuff)[..2])
+  tab.click("Undo")
+  expect_board(tab, solution(:left_cuff), solution(:left_cuff)[..1])
+  for button in ["See the whole coat", "Lay it flat"] { tab.click(button) }
+  expect tab.count(css("#whole-coat .pin")) == 1
+
+  other = open_tab("/")
+  for button in ["Collar, starred", "Start over", "Unpick it all"] { other.click(button) }
+  expect heading(tab) == "Left cuff"
+  expect not is_pinning(tab)
+}
+
+test "another tab's pin holds against Undo and a press, even before this one has heard of it" {
+  tab = open_tab("/")
+  press(tab, [crimson])
+  var saved = progress_with([])
+  saved.works[:left_cuff] = saved_work([crimson], pins: [crimson])
+  if each(true, false) { save_unheard(tab, saved) } else { pin(open_tab("/"), [crimson]) }
+  if each(true, false) { tab.press("ctrl+z") }
+  press(tab, [crimson])
+  expect_board(tab, [crimson], [crimson])
+  expect tab.has_text(css(".verdict"), "That diamond is pinned") and tab.is_disabled("Undo")
+}
+
+test "at a dead end, a pinned diamond says so beside the reason, even on a small phone" {
+  tab = open_tab("/")
+  tab.resize(320, 568)
+  press(tab, [crimson, gold])
+  tab.press("p")
+  tab.click("Show the trouble spot")
+  press(tab, [gold])
+  expect verdict(tab)[1]
+    == "That diamond is pinned. 2 purple triangles must share only 1 free neighbor, shown in white."
+  (strip, button) = (tab.bounding_box(css(".verdict")), tab.bounding_box("Hide the trouble spot"))
+  expect button.y + button.height <= strip.y + strip.height
+}
