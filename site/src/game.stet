@@ -4,6 +4,7 @@ import storage
 import extra/undo { History }
 import ./cubes/landscape
 import ./rules/box { RemnantBox }
+import ./rules/grid { Diamond }
 import ./rules/hint { Hint }
 import ./rules/outlook { survey }
 import ./rules/pieces { Piece }
@@ -48,6 +49,9 @@ pub var is_pinning = false
 
 // The last thing tried was to unpick a pinned diamond.
 pub var has_met_pin = false
+
+// A hint can't do without these pins, and the player is being asked whether to give them up.
+pub var pins_asked_for: List<Diamond> = []
 var history = History<Snapshot>.new()
 var wants_trouble_shown = false
 var wants_flat = false
@@ -134,9 +138,16 @@ fn turn_to(chosen: Remnant?) {
   forget_moves()
 }
 
-pub fn play(move: Move) {
+// `given_up` has the pins that the player has agreed to lose to a hint.
+pub fn play(move: Move, given_up: [Diamond] = []) {
   // Another tab may have saved a move that this one hasn't heard of, and its counts must stand.
   if @open_remnant is none { @saved.read_again() } else { @saved_box.read_again() }
+  needed = if move == :hint { @work.pins_in_the_way(@pattern) } else { [] }
+  if needed != given_up {
+    @pins_asked_for = needed
+    return
+  }
+
   @has_met_pin = move is :unpick(diamond) and @pins.has(diamond)
   sewn_before = copy @panel.diamonds
   var next = copy @work
@@ -152,6 +163,11 @@ pub fn play(move: Move) {
 
   // Each new dead end is a puzzle of its own, so it isn't shaded until the player asks.
   if not @is_dead_end { @wants_trouble_shown = false }
+}
+
+pub fn answer_for_pins(is_willing: Bool) {
+  given_up = replace(edit @pins_asked_for, [])
+  if is_willing { play(:hint, given_up: given_up) }
 }
 
 pub fn start_over() {
@@ -202,6 +218,7 @@ fn forget_moves() {
   @last_seen = @work
   @wants_flat = false
   @latest_hint = none
+  @pins_asked_for = []
   @has_met_pin = false
   @wants_trouble_shown = false
 }

@@ -216,3 +216,59 @@ test "at a dead end, a pinned diamond says so beside the reason, even on a small
   (strip, button) = (tab.bounding_box(css(".verdict")), tab.bounding_box("Hide the trouble spot"))
   expect button.y + button.height <= strip.y + strip.height
 }
+
+fn open_with_pinned_dead_end() -> BrowserTab {
+  var saved = progress_with([])
+  saved.works[:left_cuff] = saved_work([crimson, gold], dead_ends: 1, pins: [crimson, gold])
+  open_with(saved)
+}
+
+test "if the pinned diamonds make a dead end by themselves, a hint asks before it takes one" {
+  tab = open_with_pinned_dead_end()
+  tab.click("Hint")
+  tab.click("Keep my pins")
+  tab.press("h")
+  expect tab.is_visible("Take out 1 pin for a hint?")
+  tab.press("escape")
+  expect_board(tab, [crimson, gold], [crimson, gold])
+  expect tally(tab) == "1 dead end · 0 hints" and tab.is_disabled("Undo")
+
+  for button in ["Hint", "Take out 1 pin"] { tab.click(button) }
+  expect_board(tab, [crimson], [crimson])
+  expect verdict(tab)[0] == "Can be finished, with 21 diamonds to go"
+  expect tally(tab) == "1 dead end · 1 hint"
+  tab.click("Undo")
+  expect_board(tab, [crimson, gold], [crimson, gold])
+  tab.click("Hint")
+  expect tab.is_visible("Take out 1 pin")
+}
+
+test "that question is withdrawn by going Back, or by another tab's move" {
+  tab = open_with_pinned_dead_end()
+  ask_for(tab, "Easy", "7")
+  for button in ["Left cuff", "Hint"] { tab.click(button) }
+  expect tab.is_visible("Take out 1 pin")
+  if each(true, false) {
+    tab.back()
+    expect not tab.is_visible("Take out 1 pin")
+    tab.forward()
+  } else {
+    other = open_tab("/")
+    for button in ["Hint", "Take out 1 pin", "Undo"] { other.click(button) }
+  }
+
+  expect not tab.is_visible("Take out 1 pin")
+  expect_board(tab, [crimson, gold], [crimson, gold])
+}
+
+test "a yes covers only the pin that was asked for, even if another tab's change is unheard" {
+  tab = open_with_pinned_dead_end()
+  tab.click("Hint")
+  var saved = progress_with([])
+  saved.works[:left_cuff] = saved_work([gold, crimson], dead_ends: 1, pins: [crimson, gold])
+  save_unheard(tab, saved)
+  tab.click("Take out 1 pin")
+  expect_board(tab, [crimson, gold], [crimson, gold])
+  tab.click("Take out 1 pin")
+  expect_board(tab, [gold], [gold])
+}

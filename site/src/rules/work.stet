@@ -215,6 +215,16 @@ pub fn Work.play(
   outcome
 }
 
+// The pins that a hint would have to take out. There are some only if the pinned diamonds make a
+// dead end by themselves.
+pub fn Work.pins_in_the_way(self, pattern: Pattern) -> List<Diamond> {
+  pins = @pins(pattern)
+  if pins.is_empty() { return [] }
+  var panel = @panel(pattern)
+  _ = take_hint(edit panel, pins: pins)
+  pins.filter(pin => not panel.diamonds.has(pin))
+}
+
 fn Move.make(
   self,
   edit panel: Panel,

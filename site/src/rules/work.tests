@@ -82,6 +82,7 @@ test "any run of moves agrees with a plain timeline and tally" (piece: Piece, wh
     (panel, pins) = copy timeline[now]
     move = whim.move_on(panel) else continue
     was_open = model.pairings(model.free(panel)) > 0
+    foreseen = if move == :hint { work.pins_in_the_way(piece.pattern()) } else { [] }
     outcome = work.play(move, piece.pattern(), edit history)
     after = work.panel(piece.pattern())
     if move is :undo | :redo {
@@ -91,7 +92,8 @@ test "any run of moves agrees with a plain timeline and tally" (piece: Piece, wh
       timeline.truncate(now)
       timeline.push((after, pins_after(move, pins, after)))
       could_all_stay = model.pairings(model.uncovered(panel.cloth, pins)) > 0
-      if move != :hint or could_all_stay { expect pins.all(it => after.diamonds.has(it)) }
+      expect foreseen.is_empty() == (move != :hint or could_all_stay)
+      expect foreseen == pins.filter(it => not after.diamonds.has(it))
     }
 
     is_open = model.pairings(model.free(timeline[now].0)) > 0

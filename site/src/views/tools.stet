@@ -31,6 +31,23 @@ pub view Tools() {
     board.uncover()
   }
 
+  task ask_for_pins {
+    run while not game.pins_asked_for.is_empty()
+    restart on game.pins_asked_for
+
+    count = game.pins_asked_for.size
+    pins = count.with_noun("pin", "pins")
+    is_willing = await dialog.confirm(
+      "Take out {pins} for a hint?",
+      detail: "Your pinned diamonds make a dead end by themselves, so the hint has to unpin and unpick {count} of them.",
+      accept: "Take out {pins}",
+      decline: "Keep my pins",
+    )
+
+    board.uncover()
+    game.answer_for_pins(is_willing)
+  }
+
   <header class.remnant={game.open_remnant is not none}>
     <Heading title={game.title} dead_ends={game.work.dead_ends()} hints={game.work.hints()}/>
     <div class="tools">
