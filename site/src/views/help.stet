@@ -36,10 +36,13 @@ pub view Help(on.close) {
       </Figure>
     </div>
     <p>
+      "To keep a diamond, switch “Pins” on and press it. Press it again to unpin it, and switch “Pins” off to sew. A pinned diamond can’t be unpicked, and a hint unpicks others instead. If your pinned diamonds make a dead end by themselves, the hint asks before it takes out a pin. Pins cost no star."
+    </p>
+    <p>
       "“Remnants”, by the small coat, has 999 more panels in each of three grades. Harder ones are larger and have more traps: diamonds that fit, but make a dead end. They play like the coat’s panels, but don’t count toward it. “Copy link” shares one without your work, and Back and Forward move between them and the coat."
     </p>
     <div>
-      <p>"On the panel, the arrow keys move, R turns the diamond, and Enter sews or unpicks."</p>
+      <p>"On the panel, the arrow keys move, R turns the diamond, Enter sews or unpicks, and P pins or unpins."</p>
       <shortcuts.Sheet commands={commands.all}/>
     </div>
   </dialog.Dialog>
