@@ -228,7 +228,7 @@ test "if the pinned diamonds make a dead end by themselves, a hint asks before i
   tab.click("Hint")
   tab.click("Keep my pins")
   tab.press("h")
-  expect tab.is_visible("Take out 1 pin for a hint?")
+  expect tab.is_visible("Take out 1 pin for a hint?") and tab.is_focused("Keep my pins")
   tab.press("escape")
   expect_board(tab, [crimson, gold], [crimson, gold])
   expect tally(tab) == "1 dead end · 0 hints" and tab.is_disabled("Undo")

@@ -42,6 +42,7 @@ pub view Tools() {
       detail: "Your pinned diamonds make a dead end by themselves, so the hint has to unpin and unpick {count} of them.",
       accept: "Take out {pins}",
       decline: "Keep my pins",
+      is_destructive: true,
     )
 
     board.uncover()
