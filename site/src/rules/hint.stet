@@ -2,7 +2,7 @@
 // spares pinned diamonds, unless they make a dead end by themselves.
 import ./grid { Diamond, Triangle }
 import ./outlook { survey }
-import ./panel { Panel, can_finish, finishes }
+import ./panel { Panel, can_finish, finishes, lie_flat }
 
 // A diamond is forced if one of its triangles had no other free neighbor.
 pub type Hint = sewed(diamond: Diamond, is_forced: Bool) | unpicked(diamonds: List<Diamond>)
@@ -121,10 +121,41 @@ fn salvage(panel: Panel, pins: [Diamond]) -> Panel? {
   var kept = Panel(panel.cloth)
   if survey(kept) is :dead_end(_) { return none }
   sew_safe_ones(edit kept, panel.diamonds.filter(diamond => pins.has(diamond)))
+  spec pinned = kept
   sew_safe_ones(edit kept, panel.diamonds.filter(diamond => not pins.has(diamond)))
+  mended = in_order_of(panel, kept)
+  proof pinned_first_are_spared(pins, panel, pinned, mended)
+  prove every diamond in panel.diamonds {
+    kept.diamonds.has(diamond) or is_in_the_way(diamond, kept)
+  }
 
-  // A pin doesn't make its diamond any older, so they go back in the order that they were sewn.
-  Panel.sewn(panel.cloth, panel.diamonds.filter(diamond => kept.diamonds.has(diamond)))
+  prove every finished: Panel { grows_into(mended, finished) == grows_into(kept, finished) }
+  mended
+}
+
+// A pin doesn't make its diamond any older, so those that are kept go back as they were sewn.
+fn in_order_of(panel: Panel, kept: Panel) -> Panel {
+  proved require identical(kept.cloth, panel.cloth) and can_finish(kept)
+  proved require every diamond in kept.diamonds { panel.diamonds.has(diamond) }
+  claim identical(result.cloth, panel.cloth) and can_finish(result) and keeps_order(panel, result)
+  claim every diamond: Diamond { result.diamonds.has(diamond) == kept.diamonds.has(diamond) }
+
+  diamonds = panel.diamonds.filter(diamond => kept.diamonds.has(diamond))
+  prove lie_flat(diamonds, panel.cloth)
+  ordered = Panel.sewn(panel.cloth, diamonds)
+  prove every triangle: Triangle { ordered.is_free(triangle) == kept.is_free(triangle) }
+  prove every rest: List<Diamond> { finishes(ordered, rest) == finishes(kept, rest) }
+  ordered
+}
+
+proof fn pinned_first_are_spared(pins: [Diamond], before: Panel, pinned: Panel, after: Panel) {
+  require identical(pinned.cloth, before.cloth)
+  require every pin in pinned.diamonds { pins.has(pin) and after.diamonds.has(pin) }
+  require every pin in before.diamonds {
+    if pins.has(pin) { pinned.diamonds.has(pin) or is_in_the_way(pin, pinned) }
+  }
+
+  claim spares_pins(pins, before, after)
 }
 
 fn sew_safe_ones(edit kept: Panel, diamonds: [Diamond]) {

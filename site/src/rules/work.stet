@@ -102,7 +102,9 @@ pub fn Work.panel(self, pattern: Pattern) -> Panel { Panel.sewn(pattern.cut.clot
 
 // The diamonds that are pinned. A saved pin with no diamond under it is dropped.
 pub fn Work.pins(self, pattern: Pattern) -> List<Diamond> {
-  claim every pin in result { @panel(pattern).diamonds.has(pin) }
+  claim every diamond: Diamond {
+    result.has(diamond) == (@panel(pattern).diamonds.has(diamond) and @saved_pins.has(diamond))
+  }
 
   @panel(pattern).diamonds.filter(diamond => @saved_pins.has(diamond))
 }
@@ -170,6 +172,12 @@ pub fn Work.play(
 
   claim if move == :hint { spares_pins(pins_before, before, @panel(pattern)) }
 
+  // It gives up just those that the player was asked for.
+  claim if move == :hint {
+    asked_for = (old self).pins_in_the_way(pattern)
+    every pin in pins_before { @panel(pattern).diamonds.has(pin) != asked_for.has(pin) }
+  }
+
   // No move by hand loses a pinned diamond, and no pin costs anything.
   claim if move is not :hint | :undo | :redo {
     every pin in pins_before { @panel(pattern).diamonds.has(pin) }
@@ -212,12 +220,23 @@ pub fn Work.play(
   }
 
   prove identical(@panel(pattern), panel)
+  prove every diamond: Diamond {
+    @pins(pattern).has(diamond) == (panel.diamonds.has(diamond) and pins.has(diamond))
+  }
+
   outcome
 }
 
 // The pins that a hint would have to take out. There are some only if the pinned diamonds make a
 // dead end by themselves.
 pub fn Work.pins_in_the_way(self, pattern: Pattern) -> List<Diamond> {
+  claim every finished: Panel {
+    has_all = every pin in @pins(pattern) { finished.diamonds.has(pin) }
+    if identical(finished.cloth, pattern.cut.cloth) and finished.is_finished() and has_all {
+      result.is_empty()
+    }
+  }
+
   pins = @pins(pattern)
   if pins.is_empty() { return [] }
   var panel = @panel(pattern)
@@ -231,6 +250,13 @@ fn Move.make(
   edit pins: List<Diamond>,
   edit history: History<Snapshot>,
 ) -> Outcome {
+  claim if result != :refused and self is not :undo | :redo {
+    every diamond: Diamond {
+      pins.has(diamond)
+        == (self == :pin(diamond) or ((old pins).has(diamond) and self != :unpin(diamond)))
+    }
+  }
+
   var snapshot = Snapshot { diamonds: panel.diamonds, pins }, outcome = Outcome.made
   match self {
     :sew(diamond) => if not panel.sew(diamond) { return :refused }
@@ -293,11 +319,30 @@ pub fn undo_and_redo_retrace(
   if work.play(move, pattern, edit history) == :refused { return true }
   after = work.snapshot(pattern)
   _ = work.play(:undo, pattern, edit history)
+  prove work.panel(pattern).diamonds == before.diamonds
+  prove every diamond: Diamond { work.pins(pattern).has(diamond) == before.pins.has(diamond) }
+  proof are_alike(work.snapshot(pattern), before)
   is_undone = work.snapshot(pattern) == before
   _ = work.play(:redo, pattern, edit history)
+  prove work.panel(pattern).diamonds == after.diamonds
+  prove every diamond: Diamond { work.pins(pattern).has(diamond) == after.pins.has(diamond) }
+  proof are_alike(work.snapshot(pattern), after)
   is_undone and work.snapshot(pattern) == after
 }
 
+spec fn is_in_order(snapshot: Snapshot) -> Bool {
+  opaque
+  snapshot.pins == snapshot.diamonds.filter(diamond => snapshot.pins.has(diamond))
+}
+
+proof fn are_alike(a: Snapshot, b: Snapshot) {
+  require is_in_order(a) and is_in_order(b) and a.diamonds == b.diamonds
+  require every diamond: Diamond { a.pins.has(diamond) == b.pins.has(diamond) }
+  claim a == b
+}
+
 fn Work.snapshot(self, pattern: Pattern) -> Snapshot {
+  claim is_in_order(result)
+
   Snapshot { diamonds: @panel(pattern).diamonds, pins: @pins(pattern) }
 }

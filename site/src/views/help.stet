@@ -42,7 +42,9 @@ pub view Help(on.close) {
       "“Remnants”, by the small coat, has 999 more panels in each of three grades. Harder ones are larger and have more traps: diamonds that fit, but make a dead end. They play like the coat’s panels, but don’t count toward it. “Copy link” shares one without your work, and Back and Forward move between them and the coat."
     </p>
     <div>
-      <p>"On the panel, the arrow keys move, R turns the diamond, Enter sews or unpicks, and P pins or unpins."</p>
+      <p>
+        "On the panel, the arrow keys move, R turns the diamond, Enter sews or unpicks, and P pins or unpins."
+      </p>
       <shortcuts.Sheet commands={commands.all}/>
     </div>
   </dialog.Dialog>

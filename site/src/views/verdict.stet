@@ -52,14 +52,21 @@ fn title() -> Text {
 
 fn detail() -> Text {
   if game.outlook is :dead_end(pocket) {
-    return if game.has_met_pin { "That diamond is pinned. {shortage(pocket)}" } else { shortage(pocket) }
+    return if game.has_met_pin {
+      "That diamond is pinned. {shortage(pocket)}"
+    } else {
+      shortage(pocket)
+    }
   }
 
   if game.is_tilted {
     return "You were stacking cubes all along. Drag to look round them."
   }
 
-  if game.has_met_pin { return "That diamond is pinned. To unpin it, switch Pins on and press it." }
+  if game.has_met_pin {
+    return "That diamond is pinned. To unpin it, switch Pins on and press it."
+  }
+
   if game.is_pinning and game.latest_hint is none {
     return "Press a diamond to pin or unpin it. Switch Pins off to sew."
   }
