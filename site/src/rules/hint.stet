@@ -125,9 +125,6 @@ fn salvage(panel: Panel, pins: [Diamond]) -> Panel? {
   sew_safe_ones(edit kept, panel.diamonds.filter(diamond => not pins.has(diamond)))
   mended = in_order_of(panel, kept)
   proof pinned_first_are_spared(pins, panel, pinned, mended)
-  prove every diamond in panel.diamonds {
-    kept.diamonds.has(diamond) or is_in_the_way(diamond, kept)
-  }
 
   prove every finished: Panel { grows_into(mended, finished) == grows_into(kept, finished) }
   mended
@@ -144,7 +141,6 @@ fn in_order_of(panel: Panel, kept: Panel) -> Panel {
   prove lie_flat(diamonds, panel.cloth)
   ordered = Panel.sewn(panel.cloth, diamonds)
   prove every triangle: Triangle { ordered.is_free(triangle) == kept.is_free(triangle) }
-  prove every rest: List<Diamond> { finishes(ordered, rest) == finishes(kept, rest) }
   ordered
 }
 

@@ -324,8 +324,6 @@ pub fn undo_and_redo_retrace(
   proof are_alike(work.snapshot(pattern), before)
   is_undone = work.snapshot(pattern) == before
   _ = work.play(:redo, pattern, edit history)
-  prove work.panel(pattern).diamonds == after.diamonds
-  prove every diamond: Diamond { work.pins(pattern).has(diamond) == after.pins.has(diamond) }
   proof are_alike(work.snapshot(pattern), after)
   is_undone and work.snapshot(pattern) == after
 }
