@@ -10,11 +10,14 @@ import { tmpdir } from "node:os"
 import { extname, join } from "node:path"
 import { setTimeout as sleep } from "node:timers/promises"
 
-const everything = "json.encode(box_with(Grade.all.flat_map(grade => grade.remnants())))"
-const printed = execFileSync("stet", ["eval", "-v", "site/src/rules/box.stet", everything], {
-  maxBuffer: 1 << 24,
-})
-const allFinished = JSON.parse(String(printed).split("`")[1]).works
+function worksIn(box) {
+  const command = ["eval", "-v", "site/src/rules/box.stet", `json.encode(${box})`]
+  const printed = execFileSync("stet", command, { maxBuffer: 1 << 24 })
+  return JSON.parse(String(printed).split("`")[1]).works
+}
+
+const allFinished = worksIn("box_with(Grade.all.flat_map(grade => grade.remnants()))")
+const pinnedMuddle = worksIn("box_with_pinned_muddle(hard(42))")
 
 const types = { ".html": "text/html", ".js": "text/javascript", ".css": "text/css" }
 const server = createServer((request, response) => {
@@ -91,12 +94,14 @@ async function within(limitMs, what, step, words) {
   assert(0 <= taken && taken <= limitMs, `${what} took ${taken} ms, and may take ${limitMs}`)
 }
 
+const store = works => run(`localStorage.setItem(
+  Object.keys(localStorage).find(key => key.endsWith("harlequin-remnants")),
+  ${JSON.stringify(JSON.stringify({ works }))})`)
+
 // The ticket's limits are for 200 remnants. `patience` stretches them for a box that's fuller.
 async function timeWith(works, patience) {
   console.log(`With ${works.length} finished:`)
-  await run(`localStorage.setItem(
-    Object.keys(localStorage).find(key => key.endsWith("harlequin-remnants")),
-    ${JSON.stringify(JSON.stringify({ works }))})`)
+  await store(works)
   const second = 1000 * patience
   const hard = works.filter(([remnant]) => remnant.grade === "hard").length
   await within(second, "the coat", () => visit("/"), "Left cuff0 dead ends")
@@ -124,6 +129,20 @@ try {
   await see("1 hint")
   await timeWith(allFinished.filter(([it]) => it.grade === "hard" && it.number <= 200), 1)
   await timeWith(allFinished.slice(0, -1), 10)
+
+  console.log("And with every diamond pinned, which is the largest save:")
+  const allPinned = allFinished.map(([it, work]) => [it, { ...work, pins: work.diamonds }])
+  await timeWith(allPinned.slice(0, -1), 10)
+  await visit("/?remnant=hard-999")
+  await see("10 hints")
+
+  console.log("With a hard remnant that's sewn at random and all pinned:")
+  await store(pinnedMuddle)
+  await visit("/?remnant=hard-42")
+  await see("Dead end")
+  await within(1000, "the question", () => click("Hint"), "Keep my pins")
+  const agree = () => run(`document.querySelector("dialog button:last-of-type").click()`)
+  await within(1000, "the hint", agree, "1 hint")
 } finally {
   browser.kill()
   await closed

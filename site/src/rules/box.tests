@@ -1,4 +1,8 @@
-import ./samples { box_with, diamond, easy, hard, junk, saved_work, way_to_finish }
+import extra/undo { History }
+import ./samples {
+  box_with, box_with_pinned_muddle, diamond, easy, hard, junk, saved_work, way_to_finish,
+}
+import ./work { Snapshot }
 
 test "a remnant's standing goes by what fits its cloth, and by its counts" {
   all = way_to_finish(pattern_of(easy(3)))
@@ -80,4 +84,14 @@ test "a box from before pins has none" {
   text = `{"works":[[{"grade":"easy","number":1},{"diamonds":[40161],"dead_ends":2,"hints":3}]]}`
   expect RemnantBox.from_save(text)?.work(easy(1))
     == saved_work([diamond(4, 16, :upright)], dead_ends: 2, hints: 3)
+}
+
+test "a hard remnant that's all pinned at a dead end gives up just the pins in the way" {
+  var box = box_with_pinned_muddle(hard(42)), history = History<Snapshot>.new()
+  var work = box.work(hard(42))
+  pattern = pattern_of(hard(42))
+  (before, in_the_way) = (work.pins(pattern), work.pins_in_the_way(pattern))
+  expect work.play(:hint, pattern, edit history) == :hinted(:unpicked(in_the_way))
+  box.keep(hard(42), work)
+  expect box.work(hard(42)).pins(pattern) == before.filter(it => not in_the_way.has(it))
 }

@@ -144,3 +144,12 @@ pub const junk: List<Text> = [
   `{"up":{"row":0,"column":0},"down":{"row":0,"column":3}}`,
   `{"up":{"row":256,"column":0},"down":{"row":256,"column":1}}`,
 ]
+
+// The remnant is sewn at random until nothing more fits, and every diamond is pinned.
+pub fn box_with_pinned_muddle(remnant: Remnant) -> RemnantBox {
+  bare = Panel(pattern_of(remnant).cut.cloth)
+  sewn = Panel.sewn(bare.cloth, shuffled_diamonds(bare, 1)).diamonds
+  var filled = RemnantBox()
+  filled.keep(remnant, saved_work(sewn, pins: sewn))
+  filled
+}
