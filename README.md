@@ -97,6 +97,7 @@ a dead end.
 - If two tabs save within a few milliseconds of each other, one move may be lost.
 - A save that isn't JSON at all is passed over without a word. Its text is kept under the key
   harlequin-coat.unread or harlequin-remnants.unread.
+- A tab that was opened before pins came drops them when it saves.
 - Stars can be forged, by editing a save's counts to 0.
 
 ## The rules that it keeps
@@ -113,6 +114,7 @@ These are proved for any cloth, and not just for the ten panels. The files are i
 | The check always gives an answer. It finds a dead end if, and only if, no way of sewing could finish the panel. | outlook.stet, pocket.stet |
 | A hint leaves the panel possible to finish. There's always a hint, unless the panel is finished or its bare cloth never could be. | hint.stet |
 | A hint unpicks only at a dead end, and only diamonds that couldn't be put back. It names exactly those. | hint.stet |
+| A hint unpicks a pinned diamond only if no finished panel has both it and the pinned ones that stay. What stays keeps the order it was sewn in. | hint.stet |
 | A hint that sews gives a true reason: one of its triangles had no other free neighbor, or else every free triangle had a choice. | hint.stet |
 | Every way of finishing a panel takes the same number of each color. | colors.stet |
 
@@ -120,12 +122,14 @@ These are proved of the page's own moves, on any panel or remnant and whatever w
 
 | What's proved | Where |
 |-|-|
-| A move always ends without a panic. Sewing or unpicking changes just that diamond, and is refused only if it doesn't fit or isn't there. | work.stet |
+| A move always ends without a panic. Sewing or unpicking changes just that diamond, and is refused only if it doesn't fit, isn't there or is pinned. | work.stet |
 | Hint works on any unfinished panel, and its rules hold of the panel that's rebuilt from the saved work. | work.stet |
-| Undo brings back exactly the diamonds from before the last move, and Redo those from after it. | work.stet |
+| A pin is always in a sewn diamond. Pinning or unpinning changes just that pin, and no diamond or count. It's refused only if there's no such diamond to pin, or no such pin. | work.stet |
+| Sewing and unpicking change no pin, and lose no pinned diamond. A hint adds no pin, and takes out just those that were found to be in its way. There are none if some finished panel has all the pinned diamonds. | work.stet |
+| Undo brings back exactly the diamonds and pins from before the last move, and Redo those from after it. | work.stet |
 | Each hint is counted once, and so is each stitch that turns an open panel into a dead end. No move lowers a count. | work.stet |
-| Fresh work has its star. A move costs it if, and only if, it takes a hint or leaves the panel at a dead end. | work.stet |
-| The text that's saved reads back as the same diamonds and counts. | progress.stet, box.stet |
+| Fresh work has its star. A move costs it if, and only if, it takes a hint, or sews or unpicks and leaves the panel at a dead end. | work.stet |
+| The text that's saved reads back as the same diamonds, pins and counts. | progress.stet, box.stet |
 | No panel is started over until the player has said yes. | ../app.stet |
 
 These are proved of the remnants. They take it that cutting one ends without a panic, which a test
@@ -162,13 +166,15 @@ These are only tested:
 - game.stet, where the proofs stop: that it passes the open panel's work to a move, saves what comes
   back, leaves the work alone when a panel is opened, and clears Undo and a hint's marks just when
   it should. Also that it follows the address, and keeps the coat's work and the remnants' apart.
+- That a hint asks before it takes out a pin, and takes only those that were asked for.
 - The browser's storage, rescuing a damaged save, and carrying on from an earlier version's save.
   The test of a crash only checks that the coat isn't kept where a crash could take it.
 - Undo and Redo over several steps.
 - No cloth lies under a patch, a button or another panel.
 - No smaller part of a trouble spot is short of neighbors, which is tested on all ten panels, with
   spots of up to 26 triangles. A smaller spot may exist elsewhere.
-- When a hint has to choose which diamonds to unpick, it keeps the older ones.
+- When a hint has to choose which diamonds to unpick, it keeps the older ones, so that with no pins
+  it chooses as it always did.
 - The cubes match the diamonds before they tilt.
 - The page itself: that it draws and says what the rules found, that it adds up the coat's counts
   and stars, the box's list and counts, its speed, and its buttons, gestures and keys.
@@ -188,5 +194,6 @@ The page uses Stet's look, icons, dialogs, toasts, shortcuts and undo history. I
 - Tabs, since panels are picked from a picture of the coat, and not from a row. The box shows all
   three grades at once, so a grade is a radio button.
 - extra/data_table, since the box is a list of buttons in a fixed order, with no columns to sort.
-- Toasts for the verdict or a wrong address, which have to stay for as long as they're true.
+- Toasts for the verdict or a wrong address, which have to stay for as long as they're true. The
+  verdict also says when a pressed diamond is pinned, since that's close to the cloth.
 - Tooltips, since the tools are labeled in words.
