@@ -51,8 +51,8 @@ it's pinned, and a pin is always in a sewn diamond.
   the cursor, with the button on or off.
 - **Pressing a pinned diamond** with Pins off leaves it sewn, and the page says that it's pinned.
 - **A hint** at a dead end keeps the pinned diamonds first, and then each of the others that it can,
-  from the oldest on. So none that it unpicks could have stayed. If the pinned ones make a dead end
-  by themselves, it asks first, as above.
+  from the oldest on. So none that it unpicks could be put back without a dead end. If the pinned
+  ones make a dead end by themselves, it asks first, as above.
 - **Pinning and unpinning are moves,** for Undo and Redo. They never sew or unpick, count as neither
   hints nor dead ends, and cost no star. Start over takes out the pins with the diamonds.
 - **Pins show** on flat cloth, which includes the whole coat laid flat, but not on the small coat or
@@ -113,24 +113,28 @@ These are proved for any cloth, and not just for the ten panels. The files are i
 | A dead end always comes with a set of free triangles and exactly their free neighbors, of which there's one too few. | outlook.stet |
 | The check always gives an answer. It finds a dead end if, and only if, no way of sewing could finish the panel. | outlook.stet, pocket.stet |
 | A hint leaves the panel possible to finish. There's always a hint, unless the panel is finished or its bare cloth never could be. | hint.stet |
-| A hint unpicks only at a dead end, and only diamonds that couldn't be put back. It names exactly those. | hint.stet |
-| A hint unpicks a pinned diamond only if no finished panel has both it and the pinned ones that stay. What stays keeps the order it was sewn in. | hint.stet |
+| A hint unpicks only at a dead end, and names exactly what it unpicked. Putting any of those back would make a dead end again. | hint.stet |
+| A hint unpicks a pinned diamond only if it makes a dead end even with just the pinned ones that stay. The diamonds that stay keep the order they were sewn in. | hint.stet |
 | A hint that sews gives a true reason: one of its triangles had no other free neighbor, or else every free triangle had a choice. | hint.stet |
 | Every way of finishing a panel takes the same number of each color. | colors.stet |
 
-These are proved of the page's own moves, on any panel or remnant and whatever was saved.
+A hint doesn't always unpick the fewest diamonds, or take out the fewest pins. It may give up many
+newer ones to keep a single older one.
+
+These are proved of each move, on any panel or remnant and whatever was saved. That a press or a key
+makes the right move, and that the result is saved, is only tested.
 
 | What's proved | Where |
 |-|-|
 | A move always ends without a panic. Sewing or unpicking changes just that diamond, and is refused only if it doesn't fit, isn't there or is pinned. | work.stet |
-| Hint works on any unfinished panel, and its rules hold of the panel that's rebuilt from the saved work. | work.stet |
+| Hint works on any unfinished panel, even one from an edited save, and leaves it possible to finish. | work.stet |
 | A pin is always in a sewn diamond. Pinning or unpinning changes just that pin, and no diamond or count. It's refused only if there's no such diamond to pin, or no such pin. | work.stet |
-| Sewing and unpicking change no pin, and lose no pinned diamond. A hint adds no pin, and takes out just those that were found to be in its way. There are none if some finished panel has all the pinned diamonds. | work.stet |
+| Sewing and unpicking change no pin, and lose no pinned diamond. A hint adds no pin, and takes one out only if the pinned diamonds make a dead end by themselves. | work.stet |
 | Undo brings back exactly the diamonds and pins from before the last move, and Redo those from after it. | work.stet |
-| Each hint is counted once, and so is each stitch that turns an open panel into a dead end. No move lowers a count. | work.stet |
-| Fresh work has its star. A move costs it if, and only if, it takes a hint, or sews or unpicks and leaves the panel at a dead end. | work.stet |
+| Each hint is counted once, and so is each stitch that makes a dead end where there was none. No move lowers a count. | work.stet |
+| A fresh panel can earn a star. A move costs that star if, and only if, it takes a hint, or sews or unpicks and leaves the panel at a dead end. | work.stet |
 | The text that's saved reads back as the same diamonds, pins and counts. | progress.stet, box.stet |
-| No panel is started over until the player has said yes. | ../app.stet |
+| No panel is started over until the player has said yes to a question. That the question was about starting over that same panel is only tested. | ../app.stet |
 
 These are proved of the remnants. They take it that cutting one ends without a panic, which a test
 shows for all 2,997.
@@ -139,20 +143,21 @@ shows for all 2,997.
 |-|-|
 | Every remnant can be finished. | pattern.stet |
 | The name in a link reads back as its remnant, and no other text does. | remnant.stet |
-| Putting one remnant's work in the box keeps just that work, and changes no other remnant's. | box.stet |
+| The box keeps a remnant's work exactly, and changes no other remnant's. | box.stet |
 | A remnant is untouched if, and only if, it shows no diamonds, dead ends or hints. A touched one is finished when its cloth is covered, and starred if it also has neither count. | box.stet |
 | "Surprise me" chooses among exactly the grade's untouched remnants, less the open one. | box.stet |
 | The next remnant is the grade's first unfinished number, going round. There's one unless all are finished. | box.stet |
 
-**No way of finishing tears the cubes.** That's proved, in site/src/cubes/terrain.stet, for any cut
-that has one finish with no tear. A test supplies that one for each panel, each remnant and the coat.
-The proof takes it that building the cubes ends without a panic, and doesn't say that every diamond
-gets a face. Both are tested on random finishes of the coat, and on one finish of every remnant.
+**No way of finishing tears the cubes:** diamonds that meet on flat cloth still meet when it tilts.
+It's proved, in site/src/cubes/terrain.stet, that if one way of finishing a panel has no tear, then
+none has. A test finds that one way for each panel, each remnant and the coat. The proof takes it
+that building the cubes ends without a panic, and doesn't say that every diamond gets a face. Both
+are tested on random finishes of the coat, and on one finish of every remnant.
 
 These are checked as the page is built:
 
 - Each of the ten panels can be finished. A chart that can't be stops the build.
-- No handler saves anything except by a move, by Start over or by opening a panel (the claims in
+- The page saves nothing except by a move, by Start over or by opening a panel (the claims in
   app.stet).
 
 These are tested on every one of the 2,997 remnants:
@@ -167,6 +172,7 @@ These are only tested:
   back, leaves the work alone when a panel is opened, and clears Undo and a hint's marks just when
   it should. Also that it follows the address, and keeps the coat's work and the remnants' apart.
 - That a hint asks before it takes out a pin, and takes only those that were asked for.
+- That nothing is sewn by hand while Pins is on, and that it's off whenever a panel opens.
 - The browser's storage, rescuing a damaged save, and carrying on from an earlier version's save.
   The test of a crash only checks that the coat isn't kept where a crash could take it.
 - Undo and Redo over several steps.
