@@ -1,5 +1,72 @@
 # Reviews
 
+## 2027-01-08, at 88579cb
+
+A second look, where the review below didn't go. Two small bugs, and neither loses saved work or
+breaks a rule of SPEC.md. The code hasn't changed since that review, so its two bugs still stand.
+Places are (row, column), and each case begins with nothing saved.
+
+### Bugs, worst first
+
+**1. A finger that lands just after a dialog closes doesn't stop other presses, which can cost a
+star.**
+
+- Input: on a 1024 × 768 touch screen, open How to play, and tap "Back to the coat". A quarter of a
+  second later, rest a finger on the left cuff at (15, 5), and keep it there. Wait 1.5 seconds, and
+  with another finger tap where (12, 8) meets (13, 8).
+- Right answer: nothing is sewn. README.md says that "a press does nothing while another finger is on
+  the panel", and with no dialog first, the same touches do nothing.
+- What it did: it sewed the diamond, and counted "1 dead end". Two more taps unpicked it and sewed it
+  again, for "2 dead ends". Closing the box of remnants does the same.
+
+**2. At a few window widths, the cloth jumps when a count changes, and the next click sews the wrong
+place.**
+
+- Input: with a mouse, in a window of 916 × 800, open the collar. Click where (3, 39) meets (3, 40),
+  which is a dead end. Without moving the mouse, click again to take it back.
+- Right answer: that diamond is unpicked, as it is at 912 or 960 wide. The cloth shouldn't move under
+  the pointer, and banner.css fixes the verdict's height for just that reason.
+- What it did: as the tally became "1 dead end", the tools jumped up beside the title, and the top of
+  the cloth's frame rose 36 pixels. The second click left the mistake, and sewed (4, 39)–(4, 40) too.
+- Of the first stitches that make a dead end, a second click failed to unpick 7 of the collar's 8,
+  and 15 of the waist's 24. Hint also moves 150 pixels after its first use, so a second click misses.
+- Here it happens from 914 to 920 wide. Other tallies, and a touch screen, move the cloth at other
+  widths between 906 and 958, and other fonts may shift those.
+
+### For the owner to decide
+
+- **Should a pen sew while a finger rests on the panel?** Today it does and it doesn't. With one
+  finger down, the pen's first press is ignored, and later ones sew and unpick. With two down, none
+  does. README.md says that no press does.
+- **Should a swipe to scroll be able to cost a star?** At 390 × 664 the cloth's frame takes nearly
+  half the screen, and the small coat is below it. A swipe up that starts there sews, and doesn't
+  scroll. All five that I tried on the left cuff sewed, and one counted a dead end.
+- **Should holding H take hint after hint?** It finished the left cuff, with 22 hints. Holding Enter
+  or P on the panel acts only once.
+- **Should P work after a click on "Pins"?** The cursor is still drawn on its diamond, but P does
+  nothing until the panel has the focus again. Finishing a panel by keys also drops the focus, so
+  after Ctrl+Z the arrows don't reach the panel until Tab is pressed.
+
+### What was tried, and held
+
+All of it was on the released site in Chromium, with emulated touch and pen, unless it says
+otherwise. No real device, screen reader or other browser was tried.
+
+- All 2,997 remnants, read off the page and judged by a separate solver: size, traps, forced
+  diamonds, one piece, no stray hole, no two with the same cloth, and the basket's color counts.
+- The cubes' painting order, in a separate copy of the algorithm, for one random finish of every
+  panel, every remnant and the coat, from five viewpoints. No far face covered a near one.
+- Seven ways through a killed browser, such as two tabs restored at once, a move on the first frame,
+  a second crash, and a crash after Start over. No work was lost, though the page may reopen on an
+  earlier panel.
+- Storage that fills up in the middle of play and is then freed, a frozen tab, and a page that Back
+  brings out of the cache after another tab's moves.
+- Double clicks and taps where the help's way out lies over Hint or Undo, and where "Unpick it all"
+  lies over Start over. The second one never got through.
+- Undo and Redo at their limit of 1,000, fourteen odd numbers in the box, Caps Lock, a press while
+  zoomed in, a button let go off the panel, no clipboard API, forced colors and large text.
+- test/built-page.mjs passes. With the largest save, its slowest step took about half a second.
+
 ## 2027-01-08, at fee95e5
 
 Two bugs, and neither breaks a rule of SPEC.md. Places are (row, column), as the keyboard's cursor
