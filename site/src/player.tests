@@ -1,12 +1,12 @@
 // What the page tests do to the board, and read back from it.
 import json
-import test_tabs { BrowserTab, css, open_tab }
+import test_tabs { BrowserTab, css, open_blank_tab, open_tab, wait }
 import ./rules/box { RemnantBox }
 import ./rules/grid { Diamond }
 import ./rules/pieces { Piece }
 import ./rules/progress { Progress }
 import ./rules/samples { saved_work, solution }
-import ./shapes/plane
+import ./shapes/plane { Point }
 
 // Row 12.5 is halfway down row 12, and column 7.5 is on the side between columns 7 and 8.
 pub fn point(tab: BrowserTab, row: F64, column: F64) {
@@ -24,6 +24,40 @@ pub fn sew_by_hand(tab: BrowserTab, diamonds: [Diamond]) {
     spot = plane.center(diamond.up).toward(plane.middle(diamond), 0.7)
     click(tab, spot.y / 34.641, spot.x / 20.0)
   }
+}
+
+pub data Screen { width: Int, height: Int, has_touch: Bool = true }
+
+pub fn Screen.open(self, address: Str) -> BrowserTab {
+  tab = open_blank_tab()
+  if @has_touch { tab.add_touch_screen() }
+  tab.resize(@width, @height)
+  tab.visit(address)
+  tab
+}
+
+// Presses a place in the window, whatever has come to be there.
+pub fn Screen.press(self, tab: BrowserTab, place: Point) {
+  y = place.y - tab.bounding_box(css(".workshop")).y
+  if @has_touch {
+    tab.finger_down(css(".workshop"), place.x, y)
+    tab.finger_up()
+  } else {
+    tab.point_at(css(".workshop"), place.x, y)
+    tab.pointer_down()
+    tab.pointer_up()
+  }
+}
+
+pub fn Screen.press_twice(self, tab: BrowserTab, place: Point) {
+  @press(tab, place)
+  wait(120ms)
+  @press(tab, place)
+}
+
+pub fn middle_of(tab: BrowserTab, target: Str) -> Point {
+  box = tab.bounding_box(target)
+  Point { x: box.x + box.width / 2.0, y: box.y + box.height / 2.0 }
 }
 
 // How many diamonds lean left, stand upright and lean right.
