@@ -33,17 +33,20 @@ pub fn Screen.open(self, address: Str) -> BrowserTab {
   if @has_touch { tab.add_touch_screen() }
   tab.resize(@width, @height)
   tab.visit(address)
+  tab.set_frame_rate(4)
+  tab.set_reduced_motion(true)
   tab
 }
 
 // Presses a place in the window, whatever has come to be there.
 pub fn Screen.press(self, tab: BrowserTab, place: Point) {
-  y = place.y - tab.bounding_box(css(".workshop")).y
+  surface = css(if tab.count(css("dialog")) > 0 { "dialog" } else { ".workshop" })
+  box = tab.bounding_box(surface)
   if @has_touch {
-    tab.finger_down(css(".workshop"), place.x, y)
+    tab.finger_down(surface, place.x - box.x, place.y - box.y)
     tab.finger_up()
   } else {
-    tab.point_at(css(".workshop"), place.x, y)
+    tab.point_at(surface, place.x - box.x, place.y - box.y)
     tab.pointer_down()
     tab.pointer_up()
   }
