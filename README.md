@@ -26,15 +26,17 @@ under them. Undo brings both back. On a no, nothing changes and no hint is count
 
 - **Sew** by pressing where two triangles meet, or drag to sew a run. Press a diamond to unpick it.
   On a keyboard, the arrows move, R turns the diamond, and Enter sews or unpicks. A press does
-  nothing while another finger is on the panel, or for half a second after a dialog closes.
+  nothing while another finger is on the panel, or for half a second after a dialog closes or a
+  press on the small coat picks a panel.
 - **At a dead end,** "Show the trouble spot" (T) numbers some triangles in purple, and all of their
   free neighbors in white. There's always one white too few. A drag stops at a dead end.
 - **A hint** (H) sews one diamond. At a dead end it unpicks those that are in the way instead.
 - **A star** goes to a panel that's finished with no dead end and no hint. Undo doesn't take back
   those counts. Start over does, and always asks first, since it can't be undone. Coming back to a
   dead end by Undo or Redo doesn't count it again.
-- **Pick any panel** from the small coat. They're numbered roughly from easy to hard. Your work is
-  saved in the browser, outlasts a crash, and is shared by its tabs.
+- **Pick any panel** from the small coat. They're numbered roughly from easy to hard. Picking one,
+  by one press or a double one, changes no diamond, pin or count. Your work is saved in the browser,
+  outlasts a crash, and is shared by its tabs.
 - **Undo** goes back up to 1,000 moves. It lasts until you leave the panel or reload, or another tab
   changes that panel.
 - **A save that's been edited** keeps every part that can be read, and the diamonds that fit. A count

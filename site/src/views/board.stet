@@ -7,9 +7,10 @@ import ../shapes/stroke { Stroke }
 import ./cloth { Cloth, Ghost, HintMarks, Pin, Silk }
 import ./trouble { TroubleSpot }
 
-const double_click_time = 500ms
+pub const double_click_time = 500ms
 
-// Call this as a dialog closes, or the second half of a double click sews the cloth behind it.
+// Call this as a dialog closes or the cloth scrolls into sight, or the second half of a double
+// click sews it.
 pub action uncover() {
   restart if running
 
