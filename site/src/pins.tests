@@ -272,3 +272,43 @@ test "a yes covers only the pin that was asked for, even if another tab's change
   tab.click("Take out 1 pin")
   expect_board(tab, [gold], [gold])
 }
+
+fn question(tab: BrowserTab) -> List<Text> { tab.texts(css("dialog h2, dialog p")) }
+
+test "where one pin would do but the hint takes two, it says that the player may lose fewer" {
+  three = [diamond(15, 9, :upright), crimson, diamond(13, 8, :left)]
+  tab = open_tab("/")
+  press(tab, three)
+  pin(tab, three)
+  tab.click("Hint")
+  expect question(tab) == [
+    "Take out 2 pins for a hint?",
+    "Your pinned diamonds make a dead end by themselves. The hint keeps each one that it can, oldest first, and would unpin and unpick 2 of them. You may lose fewer by choosing for yourself.",
+  ]
+
+  if each(true, false) {
+    tab.click("Take out 2 pins")
+    expect_board(tab, three[..1], three[..1])
+    expect verdict(tab)[0] == "Can be finished, with 21 diamonds to go"
+    expect tally(tab) == "1 dead end · 1 hint"
+  } else {
+    tab.click("Keep my pins")
+    wait(1s)
+    pin(tab, three[..1])
+    press(tab, three[..1])
+    expect_board(tab, three[1..], three[1..])
+    expect verdict(tab)[0] == "Can be finished, with 20 diamonds to go"
+    expect tally(tab) == "1 dead end · 0 hints"
+  }
+}
+
+test "where the hint takes one pin, it says nothing about losing fewer" {
+  tab = open_tab("/")
+  press(tab, [crimson, gold])
+  pin(tab, [crimson, gold])
+  tab.click("Hint")
+  expect question(tab) == [
+    "Take out 1 pin for a hint?",
+    "Your pinned diamonds make a dead end by themselves. The hint keeps each one that it can, oldest first, and would unpin and unpick 1 of them.",
+  ]
+}
