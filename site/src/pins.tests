@@ -1,14 +1,16 @@
 // A diamond is pinned, spared and saved as the ticket's cases say.
+import random
 import test_tabs { BrowserTab, css, open_tab, wait }
 import ./player {
   ask_for, heading, open_with, point, progress_with, save_unheard, sew_by_hand, sewn, tally,
   verdict,
 }
 import ./rules/grid { Diamond }
+import ./rules/model { pairings, uncovered }
 import ./rules/outlook { survey }
 import ./rules/panel { Panel }
 import ./rules/pieces { Piece }
-import ./rules/samples { diamond, saved_work, solution }
+import ./rules/samples { diamond, saved_work, shuffled_diamonds, solution }
 import ./shapes/plane
 
 with test_tabs
@@ -36,11 +38,14 @@ fn is_pinning(tab: BrowserTab) -> Bool { tab.attribute("Pins", "aria-pressed") =
 
 // The board has just these diamonds, and just these pins.
 fn expect_board(tab: BrowserTab, diamonds: [Diamond], pins: [Diamond]) {
-  for (part, expected) in [("g:has(> .silk)", diamonds), (".pin", pins)] {
-    expect tab.count(css("#board {part}")) == expected.size
-    for it in expected {
-      expect tab.count(css("#board {part}[transform^='translate({plane.middle(it).svg()})']")) == 1
-    }
+  expect_drawn(tab, "g:has(> .silk)", diamonds)
+  expect_drawn(tab, ".pin", pins)
+}
+
+fn expect_drawn(tab: BrowserTab, part: Str, expected: [Diamond]) {
+  expect tab.count(css("#board {part}")) == expected.size
+  for it in expected {
+    expect tab.count(css("#board {part}[transform^='translate({plane.middle(it).svg()})']")) == 1
   }
 }
 
@@ -311,4 +316,36 @@ test "where the hint takes one pin, it says nothing about losing fewer" {
     "Take out 1 pin for a hint?",
     "Your pinned diamonds make a dead end by themselves. The hint keeps each one that it can, oldest first, and would unpin and unpick 1 of them.",
   ]
+}
+
+fn leave_a_way(diamonds: [Diamond]) -> Bool {
+  pairings(uncovered(Piece.left_cuff.cut().cloth, diamonds)) > 0
+}
+
+test "whatever is pinned, all that the question says is true by the plain model" {
+  set_time_limit(120s)
+  seed = u32(each(0..24))
+  bare = Panel(Piece.left_cuff.cut().cloth)
+  var rng = random.new(seed)
+  diamonds = Panel.sewn(bare.cloth, shuffled_diamonds(bare, seed)[..4 + rng.below(20)]).diamonds
+  pins = diamonds.filter(_ => rng.below(4) > 0)
+  var kept = List<Diamond>()
+  for it in pins {
+    if leave_a_way(kept + [it]) { kept.push(it) }
+  }
+
+  // The pins are saved newest first, since it's the diamonds' age that counts.
+  var saved = progress_with([])
+  saved.works[:left_cuff] = saved_work(diamonds, pins: pins.reversed())
+  tab = open_with(saved)
+  tab.click("Hint")
+  expect tab.is_visible("Keep my pins") == not leave_a_way(pins)
+  if leave_a_way(pins) { return }
+
+  // Only a loss of one is sure to be the least.
+  (words, lost) = (question(tab)[1], pins.size - kept.size)
+  expect words.contains("You may lose fewer") == (lost > 1)
+  expect words.contains("unpin and unpick {lost} of them")
+  tab.click("Take out {lost.with_noun("pin", "pins")}")
+  expect_drawn(tab, ".pin", kept)
 }
