@@ -185,6 +185,7 @@ test "a finished coat's panel stays flat while it's pinned, and the flat coat sh
   tab = open_with(progress_with(Piece.all))
   tab.set_reduced_motion(true)
   for button in ["Left cuff, starred", "Lay it flat", "Pins"] { tab.click(button) }
+  wait(500ms)
   press(tab, solution(:left_cuff)[..2])
   tab.click("Undo")
   expect_board(tab, solution(:left_cuff), solution(:left_cuff)[..1])

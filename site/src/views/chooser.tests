@@ -71,6 +71,7 @@ test "the box counts each grade's finished and starred remnants" {
 test "Back and Forward move between the collar and a remnant, each with its own work" {
   tab = open_tab("/")
   tab.click("Collar")
+  wait(500ms)
   sew_by_hand(tab, solution(:collar)[..1])
   ask_for(tab, "Hard", "5")
   expect tab.is_disabled("Undo")
