@@ -15,13 +15,6 @@ It's written in Stet, whose pages are experimental. It has been tried only in Ch
     stet test --scripts # also times the built page with a full box of remnants
     stet release        # writes the site to site/dist
 
-## A question for the owner
-
-**What should Hint do when the pinned diamonds make a dead end by themselves?** It can't both leave
-them alone and leave the panel possible to finish, as a hint always must. For now it asks first. On a
-yes, it takes out only the pins that it must, keeping those in older diamonds, and unpicks what was
-under them. Undo brings both back. On a no, nothing changes and no hint is counted.
-
 ## Playing
 
 - **Sew** by pressing where two triangles meet, or drag to sew a run. Press a diamond to unpick it.
@@ -53,8 +46,13 @@ it's pinned, and a pin is always in a sewn diamond.
   the cursor, with the button on or off.
 - **Pressing a pinned diamond** with Pins off leaves it sewn, and the page says that it's pinned.
 - **A hint** at a dead end keeps the pinned diamonds first, and then each of the others that it can,
-  from the oldest on. So none that it unpicks could be put back without a dead end. If the pinned
-  ones make a dead end by themselves, it asks first, as above.
+  from the oldest on. Age comes before number: it needn't unpick the fewest, so long as none that it
+  unpicks could be put back without a dead end.
+- **A hint asks before it takes out a pin,** which it does only if the pinned diamonds make a dead
+  end by themselves. It keeps each of them that it can, oldest first, and says how many it would
+  unpin and unpick. For two or more, it adds that you may lose fewer by choosing for yourself. After
+  a yes, Undo brings back both the diamonds and the pins. On a no, nothing changes and no hint is
+  counted.
 - **Pinning and unpinning are moves,** for Undo and Redo. They never sew or unpick, count as neither
   hints nor dead ends, and cost no star. Start over takes out the pins with the diamonds.
 - **Pins show** on flat cloth, which includes the whole coat laid flat, but not on the small coat or
@@ -173,7 +171,8 @@ These are only tested:
 - game.stet, where the proofs stop: that it passes the open panel's work to a move, saves what comes
   back, leaves the work alone when a panel is opened, and clears Undo and a hint's marks just when
   it should. Also that it follows the address, and keeps the coat's work and the remnants' apart.
-- That a hint asks before it takes out a pin, and takes only those that were asked for.
+- That a hint asks before it takes out a pin, in true words, and takes only those that were asked
+  for.
 - That nothing is sewn by hand while Pins is on, and that it's off whenever a panel opens.
 - The browser's storage, rescuing a damaged save, and carrying on from an earlier version's save.
   The test of a crash only checks that the coat isn't kept where a crash could take it.

@@ -50,7 +50,7 @@ pub var is_pinning = false
 // The last thing tried was to unpick a pinned diamond.
 pub var has_met_pin = false
 
-// A hint can't do without these pins, and the player is being asked whether to give them up.
+// A hint would take out these pins, and the player is being asked whether to give them up.
 pub var pins_asked_for: List<Diamond> = []
 var history = History<Snapshot>.new()
 var wants_trouble_shown = false

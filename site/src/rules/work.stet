@@ -227,8 +227,8 @@ pub fn Work.play(
   outcome
 }
 
-// The pins that a hint would have to take out. There are some only if the pinned diamonds make a
-// dead end by themselves.
+// The pins that a hint would take out. There are some only if the pinned diamonds make a dead end
+// by themselves.
 pub fn Work.pins_in_the_way(self, pattern: Pattern) -> List<Diamond> {
   claim every finished: Panel {
     has_all = every pin in @pins(pattern) { finished.diamonds.has(pin) }

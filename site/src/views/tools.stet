@@ -37,9 +37,10 @@ pub view Tools() {
 
     count = game.pins_asked_for.size
     pins = count.with_noun("pin", "pins")
+    advice = if count > 1 { " You may lose fewer by choosing for yourself." } else { "" }
     is_willing = await dialog.confirm(
       "Take out {pins} for a hint?",
-      detail: "Your pinned diamonds make a dead end by themselves, so the hint has to unpin and unpick {count} of them.",
+      detail: "Your pinned diamonds make a dead end by themselves. The hint keeps each one that it can, oldest first, and would unpin and unpick {count} of them.{advice}",
       accept: "Take out {pins}",
       decline: "Keep my pins",
       is_destructive: true,
