@@ -2,13 +2,8 @@
 // Drives the built site in Chromium, for what a page test can't do: time a well-filled box, and
 // refuse the clipboard. Times are the page's own processor time, so a busy machine adds little.
 import assert from "node:assert/strict"
-import { execFileSync, spawn } from "node:child_process"
-import { once } from "node:events"
-import { existsSync, mkdtempSync, readFileSync, rmSync } from "node:fs"
-import { createServer } from "node:http"
-import { tmpdir } from "node:os"
-import { extname, join } from "node:path"
-import { setTimeout as sleep } from "node:timers/promises"
+import { execFileSync } from "node:child_process"
+import { click, drive, origin, run, see, send, tab, visit } from "./chromium.mjs"
 
 function worksIn(box) {
   const command = ["eval", "-v", "site/src/rules/box.stet", `json.encode(${box})`]
@@ -19,77 +14,18 @@ function worksIn(box) {
 const allFinished = worksIn("box_with(Grade.all.flat_map(grade => grade.remnants()))")
 const pinnedMuddle = worksIn("box_with_pinned_muddle(hard(42))")
 
-const types = { ".html": "text/html", ".js": "text/javascript", ".css": "text/css" }
-const server = createServer((request, response) => {
-  const path = new URL(request.url, "http://localhost").pathname
-  const file = join(process.env.SITE, path === "/" ? "index.html" : path)
-  if (!existsSync(file)) return response.writeHead(404).end()
-  response.writeHead(200, { "content-type": types[extname(file)] ?? "" }).end(readFileSync(file))
-}).listen(0, "127.0.0.1")
-await once(server, "listening")
-const origin = `http://127.0.0.1:${server.address().port}`
-
-const profile = mkdtempSync(join(tmpdir(), "harlequin-"))
-const browser = spawn(
-  process.env.CHROME_PATH || "chromium",
-  ["--headless", "--no-sandbox", "--remote-debugging-pipe", `--user-data-dir=${profile}`],
-  { stdio: ["ignore", "ignore", "ignore", "pipe", "pipe"], timeout: 240_000 },
-)
-const closed = once(browser, "exit").finally(() => server.close())
-
-const waiting = []
-let unread = "", tab, session, startMs
-browser.stdio[4].setEncoding("utf8").on("data", text => {
-  const messages = (unread + text).split("\0")
-  unread = messages.pop()
-  for (const reply of messages.map(message => JSON.parse(message))) waiting[reply.id - 1]?.(reply)
-})
-
-async function send(method, params = {}) {
-  const reply = await new Promise(resolve => {
-    const message = { id: waiting.push(resolve), method, params, sessionId: session }
-    browser.stdio[3].write(JSON.stringify(message) + "\0")
-  })
-  assert.ifError(reply.error ?? reply.result.exceptionDetails)
-  return reply.result
-}
-
-async function run(expression) {
-  return (await send("Runtime.evaluate", { expression, awaitPromise: true })).result.value
-}
-
-// Each visit is in a new tab, whose time is counted from nothing.
-async function visit(address) {
-  session = undefined
-  if (tab) await send("Target.closeTarget", tab)
-  tab = await send("Target.createTarget", { url: "about:blank" })
-  session = (await send("Target.attachToTarget", { ...tab, flatten: true })).sessionId
-  await send("Performance.enable")
-  await send("Page.navigate", { url: origin + address })
-  startMs = 0
-}
-
-const click = label => run(`[...document.querySelectorAll("button")]
-  .find(button => button.textContent.trim() === "${label}").click()`)
-
-async function see(words) {
-  for (let tries = 0; !(await run(`document.body?.textContent.includes("${words}")`)); tries++) {
-    assert(tries < 600, `the page never said "${words}"`)
-    await sleep(50)
-  }
-}
-
 async function busyMs() {
   const { metrics } = await send("Performance.getMetrics")
   return 1000 * metrics.find(metric => metric.name === "ThreadTime").value
 }
 
+// If the step opens a new tab, that one's time is counted from nothing.
 async function within(limitMs, what, step, words) {
-  startMs = await busyMs()
+  const firstTab = tab, startMs = await busyMs()
   await step()
   await see(words)
   await run("new Promise(drawn => requestAnimationFrame(() => setTimeout(drawn)))")
-  const taken = Math.round((await busyMs()) - startMs)
+  const taken = Math.round((await busyMs()) - (tab === firstTab ? startMs : 0))
   console.log(`  ${what}: ${taken} ms`)
   assert(0 <= taken && taken <= limitMs, `${what} took ${taken} ms, and may take ${limitMs}`)
 }
@@ -116,7 +52,7 @@ async function timeWith(works, patience) {
   await within(second, "a finished one", () => visit("/?remnant=hard-1"), `remnant ${hard + 1}`)
 }
 
-try {
+await drive(async () => {
   await visit("/?remnant=hard-42")
   await see("Hard remnant 42")
   await run(`navigator.clipboard.writeText = () => Promise.reject(new DOMException("No"))`)
@@ -143,8 +79,4 @@ try {
   await within(1000, "the question", () => click("Hint"), "Keep my pins")
   const agree = () => run(`document.querySelector("dialog button:last-of-type").click()`)
   await within(1000, "the hint", agree, "1 hint")
-} finally {
-  browser.kill()
-  await closed
-  rmSync(profile, { recursive: true, force: true, maxRetries: 10 })
-}
+})
