@@ -1,6 +1,7 @@
 import test_tabs { css, open_tab, wait }
 import ./player {
-  click, finish_by_hints, point, progress_with, save_unheard, sew_by_hand, sewn, tally, verdict,
+  Screen, click, finish_by_hints, middle_of, point, progress_with, save_unheard, sew_by_hand, sewn,
+  tally, verdict,
 }
 import ./rules/samples { solution }
 
@@ -264,4 +265,20 @@ test "the help names the keys on a laptop that's zoomed to twice the size" {
 test "pressing things at random breaks nothing" {
   set_time_limit(120s)
   open_tab("/").run_random_steps(60)
+}
+
+test "a second click lands where the first did, though the tally has changed" {
+  screen = Screen { width: 916, height: 800, has_touch: false }
+  tab = screen.open("/")
+  tab.click("Collar")
+  wait(1s)
+  click(tab, 3.5, 39.4)
+  expect verdict(tab)[0] == "Dead end"
+  tab.pointer_down()
+  tab.pointer_up()
+  expect verdict(tab)[0] == "Can be finished, with 48 diamonds to go"
+  expect tally(tab) == "1 dead end · 0 hints"
+  screen.press_twice(tab, middle_of(tab, "Hint"))
+  expect verdict(tab)[0] == "Can be finished, with 46 diamonds to go"
+  expect tally(tab) == "1 dead end · 2 hints"
 }
