@@ -15,6 +15,7 @@ export let origin, tab
 
 function serve(request, response) {
   const path = new URL(request.url, "http://localhost").pathname
+  if (path === "/blank") return response.writeHead(200, { "content-type": "text/html" }).end()
   const file = join(process.env.SITE, path === "/" ? "index.html" : path)
   if (!existsSync(file)) return response.writeHead(404).end()
   response.writeHead(200, { "content-type": types[extname(file)] ?? "" }).end(readFileSync(file))

@@ -4,6 +4,7 @@ import ./player {
   tally, verdict,
 }
 import ./rules/samples { solution }
+import ./shapes/plane { Point }
 
 with test_tabs
 
@@ -281,4 +282,22 @@ test "a second click lands where the first did, though the tally has changed" {
   screen.press_twice(tab, middle_of(tab, "Hint"))
   expect verdict(tab)[0] == "Can be finished, with 46 diamonds to go"
   expect tally(tab) == "1 dead end · 2 hints"
+}
+
+test "nor does a move scroll the page, wherever it has been scrolled to" {
+  set_time_limit(120s)
+  (screen, down) = (Screen { width: 390, height: 664, has_touch: false }, each(80.0, 250.0))
+  tab = screen.open("/")
+  point(tab, 17.5, 13.4)
+  trap = middle_of(tab, css(".ghost-diamond"))
+  tab.scroll_by(css("main h2"), 0.0, down)
+  before = tab.bounding_boxes(css(".tools, .stage"))
+  screen.press(tab, Point { ..trap, y: trap.y - down })
+  for key in ["t", "p", "ctrl+z", "h", "h", "ctrl+z"] {
+    expect tab.bounding_boxes(css(".tools, .stage")) == before
+    tab.press(key)
+  }
+
+  expect tally(tab) == "1 dead end · 2 hints"
+  expect tab.bounding_boxes(css(".tools, .stage")) == before
 }
