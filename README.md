@@ -32,6 +32,7 @@ It's written in Stet, whose pages are experimental. It has been tried only in Ch
   outlasts a crash, and is shared by its tabs.
 - **Undo** goes back up to 1,000 moves. It lasts until you leave the panel or reload, or another tab
   changes that panel.
+- **No move shifts the flat cloth or the tools,** at any width from 320 up, for counts up to 999.
 - **A save that's been edited** keeps every part that can be read, and the diamonds that fit. A count
   that isn't a whole number from 0 to 4,294,967,295, where counting stops, is read as 1, so it earns
   no star. A dead end that it left uncounted is counted if a move that sews or unpicks ends there.
