@@ -1,5 +1,5 @@
-import test_tabs { css, open_tab }
-import ../player { click, point, sewn, tally, verdict }
+import test_tabs { css, open_tab, wait }
+import ../player { Screen, click, point, sewn, tally, verdict }
 
 with test_tabs
 
@@ -89,6 +89,25 @@ test "a tap still sews after a pinch, or after a finger was lifted off the edge"
   tab.finger_down(css("#board"), 148.0, 433.0)
   tab.finger_up()
   expect sewn(tab) == [1, 0, 0]
+}
+
+test "a finger that lands just after a dialog closes still stops another" {
+  tab = Screen { width: 1024, height: 768 }.open("/")
+  for button in ["How to play", "Back to the coat"] { tab.tap(button) }
+  wait(250ms)
+  tab.finger_down(css("#board"), 100.0, 542.0)
+  wait(1500ms)
+  for _ in 0..3 {
+    tab.finger_down(css("#board"), 160.0, 448.0, finger: 2)
+    tab.finger_up(finger: 2)
+    expect sewn(tab) == [0, 0, 0]
+  }
+
+  tab.finger_up()
+  expect sewn(tab) == [0, 0, 0] and tally(tab) == "0 dead ends · 0 hints"
+  tab.finger_down(css("#board"), 140.0, 483.0)
+  tab.finger_up()
+  expect verdict(tab)[0] == "Can be finished, with 21 diamonds to go"
 }
 
 // The menu takes the release, so the page never hears of it. On a Mac, Ctrl and a click do this.
