@@ -1,7 +1,8 @@
 #!/usr/bin/env node
 // While a finger rests on the panel, no other press sews, unpicks or pins. A page test has no pen.
 import assert from "node:assert/strict"
-import { drive, run, see, send, visit } from "./chromium.mjs"
+import { setTimeout as sleep } from "node:timers/promises"
+import { click, drive, run, see, send, visit } from "./chromium.mjs"
 
 async function openBareCuff() {
   await visit("/blank")
@@ -21,19 +22,95 @@ const onCloth = (row, column) => run(`new DOMPoint(${column * 20}, ${row * 34.64
 const drawn = () => run("new Promise(drawn => requestAnimationFrame(() => setTimeout(drawn)))")
 const read = selector => run(`document.querySelector("${selector}").textContent`)
 
-// Each of these types acts on just the fingers that are listed.
+// This acts on just the fingers that are listed, but an end with none lifts them all.
 async function touch(type, ...fingers) {
   const touchPoints = fingers.map(({ id, x, y }) => ({ id, x, y }))
   await send("Input.dispatchTouchEvent", { type, touchPoints })
   await drawn()
 }
 
-async function press(pointerType, { x, y }) {
-  for (const type of ["mouseMoved", "mousePressed", "mouseReleased"]) {
-    const button = type === "mouseMoved" ? "none" : "left"
+async function press(pointerType, from, to = from) {
+  if (pointerType === "finger") {
+    await touch("touchStart", { id: 9, ...from })
+    if (to !== from) await touch("touchMove", { id: 9, ...to })
+    return touch("touchEnd", { id: 9, ...to })
+  }
+
+  const steps = [
+    ["mouseMoved", from, "none"],
+    ["mousePressed", from, "left"],
+    ["mouseMoved", to, "left"],
+    ["mouseReleased", to, "left"],
+  ]
+  for (const [type, { x, y }, button] of steps) {
     await send("Input.dispatchMouseEvent", { type, x, y, pointerType, button, clickCount: 1 })
   }
   await drawn()
+}
+
+const middleOf = label => run(`(box => ({ x: box.x + box.width / 2, y: box.y + box.height / 2 }))(
+  [...document.querySelectorAll("button, .piece")]
+    .find(it => (it.ariaLabel ?? it.textContent.trim()) === "${label}").getBoundingClientRect())`)
+
+async function swapPanels() {
+  for (const title of ["Collar", "Left cuff"]) {
+    await press("mouse", await middleOf(title))
+    await see(`${title}0 dead ends`)
+  }
+}
+
+// The browser takes these over to scroll or zoom, and tells the page that they've been canceled.
+async function slide(fingers) {
+  await touch("touchStart", ...fingers)
+  for (const by of [20, 40]) {
+    await touch("touchMove", ...fingers.map(it => ({ ...it, x: it.x + by })))
+  }
+}
+
+// Each leaves one or both of the fingers on the left cuff.
+const landings = {
+  "on the open panel": ([finger]) => touch("touchStart", finger),
+  "just after a dialog": async ([finger]) => {
+    for (const label of ["How to play", "Back to the coat"]) await click(label).then(drawn)
+    await touch("touchStart", finger)
+  },
+  "on a dialog": async ([finger]) => {
+    await click("How to play").then(drawn)
+    await touch("touchStart", finger)
+    await click("Back to the coat")
+  },
+  "just after a pick": ([finger]) => swapPanels().then(() => touch("touchStart", finger)),
+  "before a pick": ([finger]) => touch("touchStart", finger).then(swapPanels),
+  "with another, and slid": slide,
+  "with another, and slid before a pick": fingers => slide(fingers).then(swapPanels),
+}
+
+async function tryEveryPress(landed, land) {
+  await openBareCuff()
+  const sewn = await onCloth(13.95, 7), bare = await onCloth(12.5, 7.4)
+  const fingers = [{ id: 1, ...await onCloth(15.65, 5) }, { id: 2, ...await onCloth(17.5, 9) }]
+  for (const place of [sewn, bare]) await press("mouse", place)
+  await click("Undo")
+  await land(fingers)
+  await sleep(600)
+
+  const presses = [["sewing", bare], ["sewing again", bare], ["unpicking", sewn]]
+  presses.push(["a drag", await onCloth(13.5, 8), await onCloth(13.5, 11)])
+  for (const it of ["Undo", "Redo", "Hint", "Start over"]) presses.push([it, await middleOf(it)])
+  const work = () => run(`JSON.stringify([localStorage, !document.querySelector("dialog")])`)
+  const before = await work()
+  for (const pointer of ["pen", "mouse", "finger"]) {
+    for (const [what, from, to] of [...presses, ["pinning", sewn]]) {
+      if (what === "pinning") await click("Pins")
+      await press(pointer, from, to)
+      assert.equal(await work(), before, `${what} by ${pointer} got past one that landed ${landed}`)
+    }
+    await click("Pins")
+  }
+
+  await touch("touchEnd")
+  await press("mouse", await onCloth(12.5, 7.4))
+  assert.match(await read(".verdict h3"), /20 diamonds/, `nothing sews after one landed ${landed}`)
 }
 
 await drive(async () => {
@@ -47,4 +124,11 @@ await drive(async () => {
   await touch("touchEnd", finger)
   await press("pen", seam)
   assert.match(await read(".verdict h3"), /21 diamonds/)
+
+  // A finger that's off the panel stops nothing.
+  await touch("touchStart", { id: 1, x: 20, y: 20 })
+  await press("pen", seam)
+  assert.match(await read(".verdict h3"), /22 diamonds/)
+
+  for (const [landed, land] of Object.entries(landings)) await tryEveryPress(landed, land)
 })
