@@ -2,7 +2,8 @@
 import assert from "node:assert/strict"
 import { spawn } from "node:child_process"
 import { once } from "node:events"
-import { existsSync, mkdtempSync, readFileSync, rmSync } from "node:fs"
+import { existsSync, mkdtempSync, readFileSync } from "node:fs"
+import { rm } from "node:fs/promises"
 import { createServer } from "node:http"
 import { tmpdir } from "node:os"
 import { extname, join } from "node:path"
@@ -45,7 +46,9 @@ export async function drive(steps) {
   } finally {
     browser.kill()
     await closed
-    rmSync(profile, { recursive: true, force: true, maxRetries: 10 })
+
+    // Chromium's helpers may still be writing there.
+    await rm(profile, { recursive: true, force: true, maxRetries: 10 })
   }
 }
 
@@ -63,11 +66,13 @@ export async function run(expression) {
   return (await send("Runtime.evaluate", request)).result.value
 }
 
-// Each visit is in a new tab.
-export async function visit(address) {
+// Each visit is in a new tab. A stranger's has nothing saved, which clearing localStorage doesn't
+// ensure, since the page keeps a second copy against a crash.
+export async function visit(address, { asStranger = false } = {}) {
   session = undefined
   if (tab) await send("Target.closeTarget", tab)
-  tab = await send("Target.createTarget", { url: "about:blank" })
+  const context = asStranger ? await send("Target.createBrowserContext") : {}
+  tab = await send("Target.createTarget", { url: "about:blank", ...context })
   session = (await send("Target.attachToTarget", { ...tab, flatten: true })).sessionId
   await send("Performance.enable")
   await send("Page.navigate", { url: origin + address })

@@ -5,14 +5,12 @@ import { setTimeout as sleep } from "node:timers/promises"
 import { click, drive, run, see, send, visit } from "./chromium.mjs"
 
 async function openBareCuff() {
-  await visit("/blank")
-  await see("")
-  await run("localStorage.clear()")
-  await visit("/")
+  await visit("/", { asStranger: true })
   await send("Emulation.setTouchEmulationEnabled", { enabled: true, maxTouchPoints: 5 })
   const screen = { width: 1024, height: 768, deviceScaleFactor: 1, mobile: true }
   await send("Emulation.setDeviceMetricsOverride", screen)
   await see("22 diamonds to go")
+  await drawn()
 }
 
 // Row 12.5 is halfway down row 12, and column 7.5 is on the side between columns 7 and 8.
@@ -95,8 +93,10 @@ async function tryEveryPress(landed, land) {
   await sleep(600)
 
   const presses = [["sewing", bare], ["sewing again", bare], ["unpicking", sewn]]
-  presses.push(["a drag", await onCloth(13.5, 8), await onCloth(13.5, 11)])
   for (const it of ["Undo", "Redo", "Hint", "Start over"]) presses.push([it, await middleOf(it)])
+
+  // This goes toward the resting finger, or another finger's drag would zoom in on the places.
+  presses.push(["a drag", await onCloth(13.5, 11), await onCloth(13.5, 8)])
   const work = () => run(`JSON.stringify([localStorage, !document.querySelector("dialog")])`)
   const before = await work()
   for (const pointer of ["pen", "mouse", "finger"]) {

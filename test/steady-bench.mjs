@@ -44,7 +44,6 @@ async function firstFault({ address, piece, height }) {
     await until(`${deadEnds} dead end`)
   }
 
-  localStorage.clear()
   await load()
   if (piece) await until(piece, () => all(`[aria-label="${piece}"]`)[0].dispatchEvent(
     new frame.contentWindow.MouseEvent("click", { bubbles: true })))
@@ -92,7 +91,7 @@ const benches = [
 await drive(async () => {
   const faults = []
   for (const bench of benches) {
-    await visit("/blank")
+    await visit("/blank", { asStranger: true })
     await see("")
     await send("Emulation.setTouchEmulationEnabled", { enabled: bench.hasTouch })
     await send("Emulation.setScrollbarsHidden", { hidden: bench.hasTouch })
