@@ -18,9 +18,12 @@ It's written in Stet, whose pages are experimental. It has been tried only in Ch
 ## Playing
 
 - **Sew** by pressing where two triangles meet, or drag to sew a run. Press a diamond to unpick it.
-  On a keyboard, the arrows move, R turns the diamond, and Enter sews or unpicks. A press does
-  nothing while another finger is on the panel, or for half a second after a dialog closes or a
-  press on the small coat picks a panel.
+  On a keyboard, the arrows move, R turns the diamond, and Enter sews or unpicks. A press on the
+  cloth does nothing for half a second after a dialog closes, or after a press on the small coat
+  picks a panel.
+- **While a finger rests on the panel,** whenever it landed, no other press sews, unpicks or pins.
+  That goes for another finger, a pen and a mouse, on the cloth and on Undo, Redo, Hint and Start
+  over. Keys still work.
 - **At a dead end,** "Show the trouble spot" (T) numbers some triangles in purple, and all of their
   free neighbors in white. There's always one white too few. A drag stops at a dead end.
 - **A hint** (H) sews one diamond. At a dead end it unpicks those that are in the way instead.

@@ -5,6 +5,7 @@ import ../shapes/frame { Frame }
 import ../shapes/plane { Point }
 import ../shapes/stroke { Stroke }
 import ./cloth { Cloth, Ghost, HintMarks, Pin, Silk }
+import ./fingers
 import ./trouble { TroubleSpot }
 
 pub const double_click_time = 500ms
@@ -20,7 +21,6 @@ pub action uncover() {
 pub view Board() {
   var aim: Aim? = none
   var stroke: Stroke? = none
-  var fingers = Set<Int>()
   var is_using_keys = false
 
   live frame = Frame.showing(game.cut.extent())
@@ -49,9 +49,8 @@ pub view Board() {
   fn press(event: PointerEvent) {
     if event.button != 0 or uncover.running { return }
 
-    // Several fingers mean a pinch or a resting hand, which shouldn't sew anything.
-    if event.touch { @fingers.add(event.id) }
-    if @fingers.size > 1 { return cancel() }
+    // Another finger means a pinch or a resting hand, and then nothing should be sewn.
+    if fingers.any_on_panel(besides: event.id) { return cancel() }
     if @stroke is some(stroke) and stroke.pointer != event.id { return cancel() }
     @aim = Aim.at(point_of(event))
     @stroke = Stroke(event.id, point_of(event))
@@ -80,15 +79,9 @@ pub view Board() {
     if @stroke.take()?.is_tap == true { tap() }
   }
 
-  // A finger leaves when it's lifted or interrupted.
-  fn leave(event: PointerEvent) {
-    _ = @fingers.swap_remove(event.id)
-    cancel()
-  }
-
   // The menu would swallow the release of a button. A finger that's held still isn't affected.
   fn yield_to_menu() {
-    if @fingers.is_empty() { cancel() }
+    if not fingers.any_on_panel() { cancel() }
   }
 
   fn cancel() {
@@ -131,8 +124,8 @@ pub view Board() {
     on.pointerdown={press(event)}
     on.pointermove={move(event)}
     on.pointerup={release(event)}
-    on.pointercancel={leave(event)}
-    on.pointerleave={leave(event)}
+    on.pointercancel={cancel()}
+    on.pointerleave={cancel()}
     on.contextmenu={yield_to_menu()}
   >
     <Cloth cut={game.cut}/>

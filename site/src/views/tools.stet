@@ -5,8 +5,9 @@ import widgets/dialog
 import widgets/toasts
 import ../game
 import ../rules/remnant { Remnant }
-import ../rules/work { Work }
+import ../rules/work { Move, Work }
 import ./board
+import ./fingers
 import ./sharing { LinkToCopy }
 
 pub view Heading(title: Str, dead_ends: Int, hints: Int) {
@@ -53,19 +54,23 @@ pub view Tools() {
   <header class.remnant={game.open_remnant is not none}>
     <Heading title={game.title} dead_ends={game.work.dead_ends()} hints={game.work.hints()}/>
     <div class="tools">
-      <button class="ghost" disabled={not game.can_undo} on.click={game.play(:undo)}>
+      <button class="ghost" disabled={not game.can_undo} on.click={play(event, :undo)}>
         <Icon name={icons.undo_2}/>"Undo"
       </button>
-      <button class="ghost" disabled={not game.can_redo} on.click={game.play(:redo)}>
+      <button class="ghost" disabled={not game.can_redo} on.click={play(event, :redo)}>
         <Icon name={icons.redo_2}/>"Redo"
       </button>
-      <button class="ghost" disabled={game.is_finished} on.click={game.play(:hint)}>
+      <button class="ghost" disabled={game.is_finished} on.click={play(event, :hint)}>
         <Icon name={icons.lightbulb}/>"Hint"
       </button>
       <button class="ghost" aria-pressed={game.is_pinning} on.click={game.toggle_pinning()}>
         <Icon name={icons.pin}/>"Pins"
       </button>
-      <button class="ghost" disabled={game.work == Work()} on.click={await start_over()}>
+      <button
+        class="ghost"
+        disabled={game.work == Work()}
+        on.click={if is_heeded(event) { await start_over() }}
+      >
         <Icon name={icons.scissors}/>"Start over"
       </button>
       if game.open_remnant is some(shared) {
@@ -76,6 +81,13 @@ pub view Tools() {
     </div>
   </header>
   if @uncopied_link is some(uncopied) { <LinkToCopy link={uncopied} on.close={put_link_away()}/> }
+}
+
+// While a finger rests on the panel, no press changes the work. A key's click has no count.
+fn is_heeded(click: PointerEvent) -> Bool { click.click_count == 0 or not fingers.any_on_panel() }
+
+fn play(click: PointerEvent, move: Move) {
+  if is_heeded(click) { game.play(move) }
 }
 
 fn start_over() {
