@@ -1,4 +1,4 @@
-import test_tabs { css, open_tab, wait }
+import test_tabs { BrowserTab, css, open_tab, wait }
 import ./player {
   Screen, click, finish_by_hints, middle_of, point, progress_with, save_unheard, sew_by_hand, sewn,
   tally, verdict,
@@ -300,4 +300,20 @@ test "nor does a move scroll the page, wherever it has been scrolled to" {
 
   expect tally(tab) == "1 dead end · 2 hints"
   expect tab.bounding_boxes(css(".tools, .stage")) == before
+}
+
+fn hold(tab: BrowserTab, key: Str, repeats: Int) {
+  tab.key_down(key)
+  for _ in 0..repeats { tab.key_repeat(key) }
+  tab.key_up(key)
+}
+
+test "one press of H takes one hint, however long it's held" {
+  tab = open_tab("/")
+  hold(tab, "h", 30)
+  expect verdict(tab)[0] == "Can be finished, with 21 diamonds to go"
+  expect tally(tab) == "0 dead ends · 1 hint"
+  tab.press("h")
+  expect verdict(tab)[0] == "Can be finished, with 20 diamonds to go"
+  expect tally(tab) == "0 dead ends · 2 hints"
 }
