@@ -317,3 +317,30 @@ test "one press of H takes one hint, however long it's held" {
   expect verdict(tab)[0] == "Can be finished, with 20 diamonds to go"
   expect tally(tab) == "0 dead ends · 2 hints"
 }
+
+test "no key that's held goes on making new moves, wherever the focus is" {
+  set_time_limit(120s)
+  focused = each(css("#board"), "Hint")
+  (held, pressed) = (open_tab("/", browser: "held"), open_tab("/", browser: "pressed"))
+  for tab in [held, pressed] {
+    tab.press_in(css("#board"), "right")
+    tab.focus(focused)
+  }
+
+  for key in ["enter", "p", "space", "h", "p", "h"] {
+    hold(held, key, 3)
+    pressed.press(key)
+    expect held.screen() == pressed.screen()
+  }
+}
+
+test "but Undo and Redo go on for as long as their keys are held" {
+  tab = open_tab("/")
+  for _ in 0..4 { tab.press("h") }
+  tab.key_down("ctrl")
+  hold(tab, "z", 2)
+  expect sewn(tab).sum() == 1
+  tab.key_down("shift")
+  hold(tab, "z", 1)
+  expect sewn(tab).sum() == 3
+}
