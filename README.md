@@ -26,7 +26,8 @@ It's written in Stet, whose pages are experimental. It has been tried only in Ch
   over. Keys still work.
 - **At a dead end,** "Show the trouble spot" (T) numbers some triangles in purple, and all of their
   free neighbors in white. There's always one white too few. A drag stops at a dead end.
-- **A hint** (H) sews one diamond. At a dead end it unpicks those that are in the way instead.
+- **A hint** (H) sews one diamond. At a dead end it unpicks those that are in the way instead. One
+  press of H takes one hint, however long it's held.
 - **A star** goes to a panel that's finished with no dead end and no hint. Undo doesn't take back
   those counts. Start over does, and always asks first, since it can't be undone. Coming back to a
   dead end by Undo or Redo doesn't count it again.

@@ -34,7 +34,9 @@ view Page() {
 
   <div
     class="workshop dark"
-    on.keydown={if @keys.press(event, commands.all) is some(chosen) { commands.run(chosen) }}
+    on.keydown={
+      if @keys.press(event, commands.all) is some(chosen) { commands.run(chosen, event.repeat) }
+    }
   >
     <Textures/>
     <header class="masthead">

@@ -11,11 +11,11 @@ pub const all: List<Command<Action>> = [
   Command { id: :redo, label: "Redo", keys: "mod+shift+z" },
 ]
 
-pub fn run(chosen: Action) {
+pub fn run(chosen: Action, is_repeat: Bool) {
   // They all act on the open panel, which is out of sight behind the whole coat.
   if game.shows_whole_coat { return }
   match chosen {
-    :hint => game.play(:hint)
+    :hint => if not is_repeat { game.play(:hint) }
     :trouble => game.toggle_trouble()
     :undo => game.play(:undo)
     :redo => game.play(:redo)
