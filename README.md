@@ -12,7 +12,7 @@ It's written in Stet, whose pages are experimental. It has been tried only in Ch
     stet run --watch    # serves the page, and prints its address
     stet prove          # proves the claims
     stet test           # runs the tests, some of which need Chromium
-    stet test --scripts # also times the built page with a full box of remnants
+    stet test --scripts # also tries the built page with a pen, at every width and with a full box
     stet release        # writes the site to site/dist
 
 ## Playing
@@ -102,7 +102,12 @@ a dead end.
 - If two tabs save within a few milliseconds of each other, one move may be lost.
 - A save that isn't JSON at all is passed over without a word. Its text is kept under the key
   harlequin-coat.unread or harlequin-remnants.unread.
-- A tab that was opened before pins came drops them when it saves.
+- A tab that was opened before pins came doesn't drop them. Once a newer tab has saved the coat, or
+  the remnants, the old tab's moves on those aren't saved, and it warns that they couldn't be.
+- A swipe that starts in the cloth's frame is a drag, and may sew. To scroll, start outside the
+  frame.
+- The arrows, R, Enter and P act on the cloth only while it has the focus, which a click on a button
+  or the tilt takes away.
 - Stars can be forged, by editing a save's counts to 0.
 
 ## The rules that it keeps
@@ -179,6 +184,10 @@ These are only tested:
 - That a hint asks before it takes out a pin, in true words, and takes only those that were asked
   for.
 - That nothing is sewn by hand while Pins is on, and that it's off whenever a panel opens.
+- That picking a panel only opens it, that a resting finger stops other presses, and that holding H
+  takes one hint. The fingers and the pen are emulated.
+- That no move shifts the cloth or the tools, which is measured at every width from 320 to 1,300,
+  for three titles.
 - The browser's storage, rescuing a damaged save, and carrying on from an earlier version's save.
   The test of a crash only checks that the coat isn't kept where a crash could take it.
 - Undo and Redo over several steps.
