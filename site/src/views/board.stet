@@ -47,11 +47,12 @@ pub view Board() {
   }
 
   fn press(event: PointerEvent) {
-    if event.button != 0 or uncover.running { return }
+    if event.button != 0 { return }
 
     // Another finger means a pinch or a resting hand, and then nothing should be sewn.
     if fingers.any_on_panel(besides: event.id) { return cancel() }
     if @stroke is some(stroke) and stroke.pointer != event.id { return cancel() }
+    if uncover.running { return }
     @aim = Aim.at(point_of(event))
     @stroke = Stroke(event.id, point_of(event))
   }

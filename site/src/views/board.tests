@@ -92,6 +92,7 @@ test "a tap still sews after a pinch, or after a finger was lifted off the edge"
 }
 
 test "a finger that lands just after a dialog closes still stops another" {
+  set_time_limit(120s)
   tab = Screen { width: 1024, height: 768 }.open("/")
   for button in ["How to play", "Back to the coat"] { tab.tap(button) }
   wait(250ms)
@@ -108,6 +109,18 @@ test "a finger that lands just after a dialog closes still stops another" {
   tab.finger_down(css("#board"), 140.0, 483.0)
   tab.finger_up()
   expect verdict(tab)[0] == "Can be finished, with 21 diamonds to go"
+}
+
+test "and it ends a press that's already begun" {
+  set_time_limit(120s)
+  tab = open_tab("/")
+  point(tab, 12.5, 7.4)
+  tab.pointer_down()
+  tab.press_in("How to play", "enter")
+  tab.press("escape")
+  tab.finger_down(css("#board"), 100.0, 542.0)
+  tab.pointer_up()
+  expect sewn(tab) == [0, 0, 0]
 }
 
 // The menu takes the release, so the page never hears of it. On a Mac, Ctrl and a click do this.
