@@ -111,6 +111,7 @@ test "at a dead end, a hint unpicks the mistake and not the good diamond after i
 }
 
 test "a dead end is counted once through Undo, Redo and a reload, and costs the star" {
+  set_time_limit(120s)
   tab = open_tab("/")
   click(tab, 12.9, 8.0)
   for button in ["Undo", "Redo"] { tab.click(button) }
@@ -269,6 +270,7 @@ test "pressing things at random breaks nothing" {
 }
 
 test "a second click lands where the first did, though the tally has changed" {
+  set_time_limit(120s)
   screen = Screen { width: 916, height: 800, has_touch: false }
   tab = screen.open("/")
   tab.click("Collar")

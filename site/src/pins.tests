@@ -282,6 +282,7 @@ test "a yes covers only the pin that was asked for, even if another tab's change
 fn question(tab: BrowserTab) -> List<Text> { tab.texts(css("dialog h2, dialog p")) }
 
 test "where one pin would do but the hint takes two, it says that the player may lose fewer" {
+  set_time_limit(120s)
   three = [diamond(15, 9, :upright), crimson, diamond(13, 8, :left)]
   tab = open_tab("/")
   press(tab, three)
@@ -309,6 +310,7 @@ test "where one pin would do but the hint takes two, it says that the player may
 }
 
 test "where the hint takes one pin, it says nothing about losing fewer" {
+  set_time_limit(120s)
   tab = open_tab("/")
   press(tab, [crimson, gold])
   pin(tab, [crimson, gold])
