@@ -106,6 +106,8 @@ a dead end.
   the remnants, the old tab's moves on those aren't saved, and it warns that they couldn't be.
 - A swipe that starts in the cloth's frame is a drag, and may sew. To scroll, start outside the
   frame.
+- In the box of remnants, two clicks that the browser doesn't count as a double click are two
+  presses, and the second may land on a tool.
 - The arrows, R, Enter and P act on the cloth only while it has the focus, which a click on a button
   or the tilt takes away.
 - Stars can be forged, by editing a save's counts to 0.
