@@ -1,16 +1,16 @@
 import test_tabs { BrowserTab, css, open_tab, wait }
 import ./player {
-  Screen, click, finish_by_hints, middle_of, point, progress_with, save_unheard, sew_by_hand, sewn,
-  tally, verdict,
+  Screen, click, finish_by_hints, heading, middle_of, point, press_diamonds, save_cuff_unheard,
+  sewn, start_over_and_agree, tally, touch, verdict,
 }
-import ./rules/samples { solution }
+import ./rules/samples { saved_work, solution }
 import ./shapes/plane { Point }
 
 with test_tabs
 
 test "the page opens on the bare left cuff" {
   tab = open_tab("/")
-  expect tab.texts(css("main h2")) == ["Left cuff"]
+  expect heading(tab) == "Left cuff"
   expect tab.count(css("#board .linen")) == 44 and tab.count(css("#board .linen.up")) == 22
   expect tab.count(css("#board .patch")) == 1 and tab.count(css("#board .pearl-button")) == 1
   expect tab.attribute(css("#board .patch"), "transform") == "translate(170.0,502.3) rotate(60)"
@@ -118,13 +118,13 @@ test "a dead end is counted once through Undo, Redo and a reload, and costs the 
   tab.reload()
   expect verdict(tab)[0] == "Dead end" and tally(tab) == "1 dead end · 0 hints"
   click(tab, 12.9, 8.0)
-  sew_by_hand(tab, solution(:left_cuff))
+  press_diamonds(tab, solution(:left_cuff))
   expect verdict(tab)[0] == "Finished!" and tab.count(css(".star")) == 0
   expect tab.texts(css(".score")) == ["1 of 10 panels sewn · 0 stars"]
 
-  for button in ["Start over", "Unpick it all"] { tab.click(button) }
+  start_over_and_agree(tab)
   wait(1s)
-  sew_by_hand(tab, solution(:left_cuff))
+  press_diamonds(tab, solution(:left_cuff))
   expect verdict(tab)[0] == "Finished, with a star!" and tab.count(css(".star")) == 1
   expect tab.texts(css(".score")) == ["1 of 10 panels sewn · 1 star"]
 }
@@ -135,7 +135,7 @@ test "a hint's marks go with a change of panel, a fresh start or another tab's m
   expect tab.count(css(".hinted")) == 1
   match each(0..3) {
     0 => tab.click("Collar")
-    1 => for button in ["Start over", "Unpick it all"] { tab.click(button) }
+    1 => start_over_and_agree(tab)
     else => open_tab("/").click("Hint")
   }
 
@@ -158,7 +158,7 @@ test "starting over asks first, and then clears the diamonds and the tally" {
   expect tab.is_disabled("Start over")
   for button in ["Hint", "Start over", "Cancel"] { tab.click(button) }
   expect sewn(tab) == [1, 0, 0]
-  for button in ["Start over", "Unpick it all"] { tab.click(button) }
+  start_over_and_agree(tab)
   expect sewn(tab) == [0, 0, 0]
     and tally(tab) == "0 dead ends · 0 hints"
     and tab.is_disabled("Undo")
@@ -172,7 +172,7 @@ test "starting over asks even if the panel looks bare, since Redo or another tab
   expect sewn(tab) == [1, 0, 0]
 
   tab.click("Undo")
-  save_unheard(tab, progress_with([:left_cuff]))
+  save_cuff_unheard(tab, saved_work(solution(:left_cuff)))
   for button in ["Start over", "Cancel"] { tab.click(button) }
   tab.reload()
   expect verdict(tab)[0] == "Finished, with a star!"
@@ -221,7 +221,7 @@ test "however a dialog closes, the cloth ignores a press at once, but not one a 
   if closer is some(button) { tab.click(button) } else { tab.press("escape") }
 
   click(tab, 17.5, 11.4)
-  tab.finger_down(css("#board"), 148.0, 433.0)
+  touch(tab, 12.5, 7.4)
   tab.finger_up()
   expect sewn(tab) == [0, 0, 0]
   wait(500ms)

@@ -1,6 +1,6 @@
 import random
 import test_tabs { BrowserTab, css, open_tab }
-import ./player { ask_for, sewn, tally }
+import ./player { ask_for, heading, sewn, start_over_and_agree, tally }
 
 with test_tabs
 
@@ -51,7 +51,7 @@ fn Seat.act(edit self, deed: Deed, elsewhere: Spot, edit sewing: Sewing, edit la
       (sewing.diamonds, @undos, @redos) = (sewing.diamonds + 1, @undos + 1, @redos - 1)
     }
     :start_over if sewing.hints > 0 => {
-      for button in ["Start over", "Unpick it all"] { @tab.click(button) }
+      start_over_and_agree(@tab)
       sewing = Sewing {}
       self = @at(@spot)
     }
@@ -95,7 +95,7 @@ fn take_turns(spots: [Spot], seed: Int) {
 }
 
 fn expect_to_show(seat: Seat, sewing: Sewing) {
-  expect seat.tab.texts(css("main h2")) == [seat.spot.heading]
+  expect heading(seat.tab) == seat.spot.heading
   expect sewn(seat.tab).sum() == sewing.diamonds
   expect tally(seat.tab) == "0 dead ends · {sewing.hints.with_noun("hint", "hints")}"
   expect seat.tab.is_enabled("Undo") == (seat.undos > 0)

@@ -1,7 +1,10 @@
 // Picking a panel only opens it, though the page scrolls between the halves of a double press.
 import json
 import test_tabs { BrowserTab, css, wait }
-import ./player { Screen, heading, middle_of, progress_with, sew_by_hand, sewn, tally, verdict }
+import ./player {
+  Screen, box_key, coat_key, heading, middle_of, press_diamonds, progress_with, reload_with, sewn,
+  tally, verdict,
+}
 import ./rules/pieces { Piece }
 import ./rules/progress { Progress }
 import ./rules/remnant { Grade }
@@ -31,7 +34,7 @@ test "a double press on the small coat opens each panel bare, and a later press 
     expect heading(tab) == piece.title and tally(tab) == "0 dead ends · 0 hints"
     expect verdict(tab)[0] == "Can be finished, with {solution(piece).size} diamonds to go"
     wait(1s)
-    sew_by_hand(tab, solution(piece)[..1])
+    press_diamonds(tab, solution(piece)[..1])
     expect sewn(tab).sum() == 1
   }
 }
@@ -63,23 +66,22 @@ fn expect_only_to_open(screen: Screen, tab: BrowserTab, place: Point, title: Str
 }
 
 fn saved_works(tab: BrowserTab) -> (Map<Piece, Work>?, Text?) {
-  coat = Progress.from_save(tab.stored(:unsent, "harlequin-coat") else "")
-  (coat?.works, tab.stored(:unsent, "harlequin-remnants"))
+  coat = Progress.from_save(tab.stored(:unsent, coat_key) else "")
+  (coat?.works, tab.stored(:unsent, box_key))
 }
 
 // The tails and the first dozen easy remnants are finished, and the other panels are half sewn. The
 // left tail is open.
-fn open_with_work(screen: Screen) -> BrowserTab {
+fn open_half_sewn_coat(screen: Screen) -> BrowserTab {
   var saved = progress_with(Piece.all)
   for piece in Piece.all[..8] {
     way = solution(piece)
     saved.works[piece] = saved_work(way[..way.size / 2], pins: way[..2])
   }
 
+  box = box_with(Grade.easy.remnants()[..12])
   tab = screen.open("/")
-  tab.store(:unsent, "harlequin-coat", json.encode(saved))
-  tab.store(:unsent, "harlequin-remnants", json.encode(box_with(Grade.easy.remnants()[..12])))
-  tab.reload()
+  reload_with(tab, coat: json.encode(saved), box: json.encode(box))
   tab.click(tag_of(:left_tail))
   wait(1s)
   tab
@@ -93,7 +95,7 @@ const small_screens: List<Screen> = [
 test "whatever scrolls under a double press on the small coat, the panel is only opened" {
   set_time_limit(120s)
   screen = small_screens[each(0..small_screens.size)]
-  tab = open_with_work(screen)
+  tab = open_half_sewn_coat(screen)
   part = each(".tools", ".stage", ".verdict .primary", ".piece[aria-label=Collar]")
   level = min(middle_of(tab, css(part)).y, F64(screen.height) - 5.0)
 
@@ -108,7 +110,7 @@ test "whatever scrolls under a double press on the small coat, the panel is only
 test "so it is by a double press in the box of remnants, or on the next panel's button" {
   set_time_limit(120s)
   screen = small_screens[each(0..small_screens.size)]
-  tab = open_with_work(screen)
+  tab = open_half_sewn_coat(screen)
   expect_only_to_open(screen, tab, middle_of(tab, "Next panel"), "Left cuff")
   for number in [1, 12] {
     tab.click("Remnants")

@@ -2,8 +2,8 @@
 import random
 import test_tabs { BrowserTab, css, open_tab, wait }
 import ./player {
-  ask_for, heading, open_with, point, progress_with, save_unheard, sew_by_hand, sewn, tally,
-  verdict,
+  ask_for, box_key, heading, open_at, open_with_finished, point, press_diamonds, reload_with,
+  save_cuff_unheard, start_over_and_agree, tally, verdict,
 }
 import ./rules/grid { Diamond }
 import ./rules/model { pairings, uncovered }
@@ -26,11 +26,9 @@ const trio: List<Diamond> = [
   diamond(9, 17, :left),
 ]
 
-fn press(tab: BrowserTab, diamonds: [Diamond]) { sew_by_hand(tab, diamonds) }
-
 fn pin(tab: BrowserTab, diamonds: [Diamond]) {
   tab.click("Pins")
-  press(tab, diamonds)
+  press_diamonds(tab, diamonds)
   tab.click("Pins")
 }
 
@@ -51,11 +49,11 @@ fn expect_drawn(tab: BrowserTab, part: Str, expected: [Diamond]) {
 
 test "with Pins on nothing is sewn, and a pinned diamond stays until it's unpinned" {
   tab = open_tab("/")
-  press(tab, [crimson])
+  press_diamonds(tab, [crimson])
   expect not is_pinning(tab)
   tab.click("Pins")
   expect verdict(tab)[1] == "Press a diamond to pin or unpin it. Switch Pins off to sew."
-  press(tab, [crimson, gold])
+  press_diamonds(tab, [crimson, gold])
   expect is_pinning(tab) and tab.count(css(".ghost-diamond")) == 0
   tab.pointer_down()
   point(tab, 13.5, 12.0)
@@ -63,7 +61,7 @@ test "with Pins on nothing is sewn, and a pinned diamond stays until it's unpinn
   expect_board(tab, [crimson], [crimson])
 
   tab.click("Pins")
-  press(tab, [crimson])
+  press_diamonds(tab, [crimson])
   expect_board(tab, [crimson], [crimson])
   expect tally(tab) == "0 dead ends · 0 hints"
     and verdict(tab) == [
@@ -93,7 +91,7 @@ test "the keyboard pins with the button on or off, and the cursor says so" {
 test "at a dead end, a hint unpicks the newer diamond, or the older if the newer is pinned" {
   (pins, left) = each(([gold][..0], crimson), ([gold][..], gold))
   tab = open_tab("/")
-  press(tab, [crimson, gold])
+  press_diamonds(tab, [crimson, gold])
   expect verdict(tab) == ["Dead end", "2 downward triangles must share only 1 free neighbor."]
   pin(tab, pins)
   tab.click("Hint")
@@ -105,9 +103,9 @@ test "at a dead end, a hint unpicks the newer diamond, or the older if the newer
 test "on a remnant, a hint keeps the pinned diamonds, and then the older ones" {
   (pins, left) = each((trio[2..], [trio[0], trio[2]]), (trio[1..], [trio[1], trio[2]]))
   tab = open_tab("/?remnant=easy-1")
-  press(tab, trio[..2])
+  press_diamonds(tab, trio[..2])
   expect verdict(tab)[0] != "Dead end"
-  press(tab, trio[2..])
+  press_diamonds(tab, trio[2..])
   expect verdict(tab)[0] == "Dead end"
   pin(tab, pins)
   tab.click("Hint")
@@ -118,9 +116,9 @@ test "on a remnant, a hint keeps the pinned diamonds, and then the older ones" {
 test "a pin is undone and redone, outlasts a reload and shows in a second tab" {
   (address, it) = each(("/", crimson), ("/?remnant=easy-1", trio[0]))
   tab = open_tab(address)
-  press(tab, [it])
+  press_diamonds(tab, [it])
   tab.click("Pins")
-  press(tab, [it])
+  press_diamonds(tab, [it])
   for (button, diamonds, pins) in [("Undo", 1, 0), ("Undo", 0, 0), ("Redo", 1, 0), ("Redo", 1, 1)] {
     tab.click(button)
     expect_board(tab, [it][..diamonds], [it][..pins])
@@ -137,9 +135,9 @@ test "a pinned panel earns its star, shows its pin only when flat, and loses it 
   :open(rest) = survey(Panel.sewn(Piece.left_cuff.cut().cloth, [crimson])) else panic("a dead end")
   tab = open_tab("/")
   tab.set_frame_rate(4)
-  press(tab, [crimson])
+  press_diamonds(tab, [crimson])
   pin(tab, [crimson])
-  press(tab, rest)
+  press_diamonds(tab, rest)
   wait(4s)
   expect verdict(tab)[0] == "Finished, with a star!"
   expect tab.count(css("#relief")) == 1 and tab.count(css(".pin")) == 0
@@ -147,19 +145,18 @@ test "a pinned panel earns its star, shows its pin only when flat, and loses it 
   wait(2s)
   expect_board(tab, rest + [crimson], [crimson])
 
-  for button in ["Start over", "Unpick it all"] { tab.click(button) }
+  start_over_and_agree(tab)
   wait(1s)
-  press(tab, [crimson])
+  press_diamonds(tab, [crimson])
   expect_board(tab, [crimson], [])
 }
 
 test "a pin that's edited into junk loses nothing else" {
   tab = open_tab("/?remnant=easy-1")
-  press(tab, trio[..2])
+  press_diamonds(tab, trio[..2])
   pin(tab, trio[..2])
-  saved = tab.stored(:unsent, "harlequin-remnants") else ""
-  tab.store(:unsent, "harlequin-remnants", saved.replace(`"pins":[40161`, `"pins":["moth"`))
-  tab.reload()
+  saved = tab.stored(:unsent, box_key) else ""
+  reload_with(tab, box: saved.replace(`"pins":[40161`, `"pins":["moth"`))
   expect_board(tab, trio[..2], [trio[1]])
   expect tally(tab) == "0 dead ends · 0 hints"
 }
@@ -182,30 +179,30 @@ test "Pins is off whenever a panel opens" {
 
 test "a finished coat's panel stays flat while it's pinned, and the flat coat shows the pin" {
   set_time_limit(120s)
-  tab = open_with(progress_with(Piece.all))
+  tab = open_with_finished(Piece.all)
   tab.set_reduced_motion(true)
   for button in ["Left cuff, starred", "Lay it flat", "Pins"] { tab.click(button) }
   wait(500ms)
-  press(tab, solution(:left_cuff)[..2])
+  press_diamonds(tab, solution(:left_cuff)[..2])
   tab.click("Undo")
   expect_board(tab, solution(:left_cuff), solution(:left_cuff)[..1])
   for button in ["See the whole coat", "Lay it flat"] { tab.click(button) }
   expect tab.count(css("#whole-coat .pin")) == 1
 
   other = open_tab("/")
-  for button in ["Collar, starred", "Start over", "Unpick it all"] { other.click(button) }
+  other.click("Collar, starred")
+  start_over_and_agree(other)
   expect heading(tab) == "Left cuff"
   expect not is_pinning(tab)
 }
 
 test "another tab's pin holds against Undo and a press, even before this one has heard of it" {
   tab = open_tab("/")
-  press(tab, [crimson])
-  var saved = progress_with([])
-  saved.works[:left_cuff] = saved_work([crimson], pins: [crimson])
-  if each(true, false) { save_unheard(tab, saved) } else { pin(open_tab("/"), [crimson]) }
+  press_diamonds(tab, [crimson])
+  pinned = saved_work([crimson], pins: [crimson])
+  if each(true, false) { save_cuff_unheard(tab, pinned) } else { pin(open_tab("/"), [crimson]) }
   if each(true, false) { tab.press("ctrl+z") }
-  press(tab, [crimson])
+  press_diamonds(tab, [crimson])
   expect_board(tab, [crimson], [crimson])
   expect tab.has_text(css(".verdict"), "That diamond is pinned") and tab.is_disabled("Undo")
 }
@@ -213,10 +210,10 @@ test "another tab's pin holds against Undo and a press, even before this one has
 test "at a dead end, a pinned diamond says so beside the reason, even on a small phone" {
   tab = open_tab("/")
   tab.resize(320, 568)
-  press(tab, [crimson, gold])
+  press_diamonds(tab, [crimson, gold])
   tab.press("p")
   tab.click("Show the trouble spot")
-  press(tab, [gold])
+  press_diamonds(tab, [gold])
   expect verdict(tab)[1]
     == "That diamond is pinned. 2 purple triangles must share only 1 free neighbor, shown in white."
   (strip, button) = (tab.bounding_box(css(".verdict")), tab.bounding_box("Hide the trouble spot"))
@@ -224,9 +221,7 @@ test "at a dead end, a pinned diamond says so beside the reason, even on a small
 }
 
 fn open_with_pinned_dead_end() -> BrowserTab {
-  var saved = progress_with([])
-  saved.works[:left_cuff] = saved_work([crimson, gold], dead_ends: 1, pins: [crimson, gold])
-  open_with(saved)
+  open_at(:left_cuff, saved_work([crimson, gold], dead_ends: 1, pins: [crimson, gold]))
 }
 
 test "if the pinned diamonds make a dead end by themselves, a hint asks before it takes one" {
@@ -270,9 +265,7 @@ test "that question is withdrawn by going Back, or by another tab's move" {
 test "a yes covers only the pin that was asked for, even if another tab's change is unheard" {
   tab = open_with_pinned_dead_end()
   tab.click("Hint")
-  var saved = progress_with([])
-  saved.works[:left_cuff] = saved_work([gold, crimson], dead_ends: 1, pins: [crimson, gold])
-  save_unheard(tab, saved)
+  save_cuff_unheard(tab, saved_work([gold, crimson], dead_ends: 1, pins: [crimson, gold]))
   tab.click("Take out 1 pin")
   expect_board(tab, [crimson, gold], [crimson, gold])
   tab.click("Take out 1 pin")
@@ -285,7 +278,7 @@ test "where one pin would do but the hint takes two, it says that the player may
   set_time_limit(120s)
   three = [diamond(15, 9, :upright), crimson, diamond(13, 8, :left)]
   tab = open_tab("/")
-  press(tab, three)
+  press_diamonds(tab, three)
   pin(tab, three)
   tab.click("Hint")
   expect question(tab) == [
@@ -302,7 +295,7 @@ test "where one pin would do but the hint takes two, it says that the player may
     tab.click("Keep my pins")
     wait(1s)
     pin(tab, three[..1])
-    press(tab, three[..1])
+    press_diamonds(tab, three[..1])
     expect_board(tab, three[1..], three[1..])
     expect verdict(tab)[0] == "Can be finished, with 20 diamonds to go"
     expect tally(tab) == "1 dead end · 0 hints"
@@ -312,7 +305,7 @@ test "where one pin would do but the hint takes two, it says that the player may
 test "where the hint takes one pin, it says nothing about losing fewer" {
   set_time_limit(120s)
   tab = open_tab("/")
-  press(tab, [crimson, gold])
+  press_diamonds(tab, [crimson, gold])
   pin(tab, [crimson, gold])
   tab.click("Hint")
   expect question(tab) == [
@@ -338,9 +331,7 @@ test "whatever is pinned, all that the question says is true by the plain model"
   }
 
   // The pins are saved newest first, since it's the diamonds' age that counts.
-  var saved = progress_with([])
-  saved.works[:left_cuff] = saved_work(diamonds, pins: pins.reversed())
-  tab = open_with(saved)
+  tab = open_at(:left_cuff, saved_work(diamonds, pins: pins.reversed()))
   tab.click("Hint")
   expect tab.is_visible("Keep my pins") == not leave_a_way(pins)
   if leave_a_way(pins) { return }

@@ -6,11 +6,18 @@ import ./rules/grid { Diamond }
 import ./rules/pieces { Piece }
 import ./rules/progress { Progress }
 import ./rules/samples { saved_work, solution }
+import ./rules/work { Work }
 import ./shapes/plane { Point }
+
+pub const coat_key = "harlequin-coat"
+pub const box_key = "harlequin-remnants"
+
+const column_width = 20.0
+const row_height = 34.641
 
 // Row 12.5 is halfway down row 12, and column 7.5 is on the side between columns 7 and 8.
 pub fn point(tab: BrowserTab, row: F64, column: F64) {
-  tab.point_at(css("#board"), column * 20.0, row * 34.641)
+  tab.point_at(css("#board"), column * column_width, row * row_height)
 }
 
 pub fn click(tab: BrowserTab, row: F64, column: F64) {
@@ -19,10 +26,20 @@ pub fn click(tab: BrowserTab, row: F64, column: F64) {
   tab.pointer_up()
 }
 
-pub fn sew_by_hand(tab: BrowserTab, diamonds: [Diamond]) {
+// The finger stays there until `tab.finger_up`.
+pub fn touch(tab: BrowserTab, row: F64, column: F64, finger: Int = 1) {
+  tab.finger_down(css("#board"), column * column_width, row * row_height, finger: finger)
+}
+
+pub fn slide(tab: BrowserTab, row: F64, column: F64, finger: Int = 1) {
+  tab.finger_move(css("#board"), column * column_width, row * row_height, finger: finger)
+}
+
+// Clicks on each diamond's place, which may sew, unpick, pin or unpin it.
+pub fn press_diamonds(tab: BrowserTab, diamonds: [Diamond]) {
   for diamond in diamonds {
     spot = plane.center(diamond.up).toward(plane.middle(diamond), 0.7)
-    click(tab, spot.y / 34.641, spot.x / 20.0)
+    click(tab, spot.y / row_height, spot.x / column_width)
   }
 }
 
@@ -78,39 +95,46 @@ pub fn finish_by_hints(tab: BrowserTab) {
   while tab.is_visible("Hint") and tab.is_enabled("Hint") { tab.click("Hint") }
 }
 
+pub fn start_over_and_agree(tab: BrowserTab) {
+  for button in ["Start over", "Unpick it all"] { tab.click(button) }
+}
+
 // These pieces are finished, each with no dead end and no hint.
 pub fn progress_with(pieces: [Piece]) -> Progress {
   Progress { works: Map.of(pieces, piece => (piece, saved_work(solution(piece)))) }
 }
 
-pub fn open_with(saved: Progress) -> BrowserTab { open_with_text(json.encode(saved)) }
-
-pub fn open_with_text(saved: Str) -> BrowserTab {
-  tab = open_tab("/")
-  tab.store(:unsent, "harlequin-coat", saved)
-  tab.reload()
-  tab
+// Only this piece has any work, and it's the one that was last open.
+pub fn progress_at(piece: Piece, work: Work) -> Progress {
+  Progress { last_opened: piece, works: Map.of([piece], it => (it, work)) }
 }
 
-// Another tab saves this, and the news hasn't yet reached this one.
-pub fn save_unheard(tab: BrowserTab, saved: Progress) {
-  tab.store(:unsent, "harlequin-coat", json.encode(saved), is_heard: false)
+// Replaces the text of each save that's given.
+pub fn reload_with(tab: BrowserTab, coat: Str? = none, box: Str? = none) {
+  if coat is not none { tab.store(:unsent, coat_key, coat) }
+  if box is not none { tab.store(:unsent, box_key, box) }
+  tab.reload()
+}
+
+pub fn open_with(saved: Progress) -> BrowserTab {
+  tab = open_tab("/")
+  reload_with(tab, coat: json.encode(saved))
+  tab
 }
 
 pub fn open_with_finished(pieces: [Piece]) -> BrowserTab { open_with(progress_with(pieces)) }
 
-pub fn open_at(piece: Piece, diamonds: [Diamond]) -> BrowserTab {
-  open_with(Progress {
-    last_opened: piece,
-    works: Map.of([piece], it => (it, saved_work(diamonds))),
-  })
-}
+pub fn open_at(piece: Piece, work: Work) -> BrowserTab { open_with(progress_at(piece, work)) }
 
 pub fn open_with_box(address: Str, saved: RemnantBox) -> BrowserTab {
   tab = open_tab(address)
-  tab.store(:unsent, "harlequin-remnants", json.encode(saved))
-  tab.reload()
+  reload_with(tab, box: json.encode(saved))
   tab
+}
+
+// Another tab saves this as the left cuff's work, and the news hasn't yet reached this one.
+pub fn save_cuff_unheard(tab: BrowserTab, work: Work) {
+  tab.store(:unsent, coat_key, json.encode(progress_at(:left_cuff, work)), is_heard: false)
 }
 
 pub fn ask_for(tab: BrowserTab, grade: Str, number: Str) {

@@ -2,7 +2,8 @@
 import json
 import test_tabs { BrowserTab, css, open_tab, wait }
 import ./player {
-  finish_by_hints, heading, open_with_box, open_with_finished, sew_by_hand, sewn, tally, verdict,
+  box_key, coat_key, finish_by_hints, heading, open_with_box, open_with_finished, press_diamonds,
+  sewn, start_over_and_agree, tally, verdict,
 }
 import ./rules/inspection { forced, traps_by_trial }
 import ./rules/pieces { Piece }
@@ -23,7 +24,7 @@ test "a remnant is sewn by hand to a star and tilts, and the coat doesn't count 
   expect needed.sum() == diamonds.size
   expect tab.count(css(".chosen, .piece[aria-current=true]")) == 0
 
-  sew_by_hand(tab, diamonds)
+  press_diamonds(tab, diamonds)
   expect verdict(tab)[0] == "Finished, with a star!" and sewn(tab) == needed
   wait(4s)
   expect tab.count(css("#relief .of-silk")) == diamonds.size
@@ -83,7 +84,7 @@ test "a trap is a dead end, which a hint unpicks, and starting over keeps the cl
   start = forced(pattern_of(medium(7)).cut)
   tab = open_tab("/?remnant=medium-7")
   bare = drawing(tab)
-  sew_by_hand(tab, start.diamonds + traps_by_trial(start)[..1])
+  press_diamonds(tab, start.diamonds + traps_by_trial(start)[..1])
   expect verdict(tab)[0] == "Dead end" and tally(tab) == "1 dead end · 0 hints"
   tab.click("Show the trouble spot")
   expect tab.count(css(".neighbors text")) == tab.count(css(".pocket text")) - 1
@@ -91,22 +92,22 @@ test "a trap is a dead end, which a hint unpicks, and starting over keeps the cl
   expect verdict(tab)[1] == "The hint unpicked 1 diamond that stood in the way."
   expect sewn(tab).sum() == start.diamonds.size
 
-  for button in ["Start over", "Unpick it all"] { tab.click(button) }
+  start_over_and_agree(tab)
   expect sewn(tab).sum() == 0 and drawing(tab) == bare
 }
 
 test "an address that names no remnant says so, and shows the coat as it was" {
   tab = open_tab("/")
   for button in ["Waist", "Hint"] { tab.click(button) }
-  before = tab.stored(:unsent, "harlequin-coat")
+  before = tab.stored(:unsent, coat_key)
   for name in ["hard-0", "hard-1000", "silk-3", "hard", ""] {
     tab.visit("/?remnant={name}")
     expect tab.texts(css(".no-such")) == ["There’s no such remnant, so here’s the coat."]
     expect heading(tab) == "Waist" and sewn(tab).sum() == 1
   }
 
-  expect tab.stored(:unsent, "harlequin-coat") == before
-  expect tab.stored(:unsent, "harlequin-remnants") is none
+  expect tab.stored(:unsent, coat_key) == before
+  expect tab.stored(:unsent, box_key) is none
   tab.click("Waist")
   expect tab.count(css(".no-such")) == 0
     and tab.address() == "/"
@@ -142,9 +143,9 @@ test "one diamond of junk in a remnant's save loses only that diamond" {
     for _ in 0..3 { tab.click("Hint") }
   }
 
-  (head, some(tail)) = (tab.stored(:unsent, "harlequin-remnants") else "").cut_text(`"diamonds":[`)
+  (head, some(tail)) = (tab.stored(:unsent, box_key) else "").cut_text(`"diamonds":[`)
     else panic("no diamond was saved")
-  tab.store(:unsent, "harlequin-remnants", head + `"diamonds":["moth",` + (tail.cut(',').1 else ""))
+  tab.store(:unsent, box_key, head + `"diamonds":["moth",` + (tail.cut(',').1 else ""))
   for (address, left) in [("/", 3), ("/?remnant=easy-9", 2), ("/?remnant=easy-10", 3)] {
     tab.visit(address)
     expect sewn(tab).sum() == left and tally(tab) == "0 dead ends · 3 hints"
@@ -156,7 +157,7 @@ test "a tab that hasn't yet heard of another's work on remnants doesn't erase it
   tab = open_with_box("/?remnant=easy-9", box_with([]))
   var saved = box_with([easy(10)])
   saved.keep(easy(9), saved_work(way_to_finish(pattern_of(easy(9)))[..5], hints: 3))
-  tab.store(:unsent, "harlequin-remnants", json.encode(saved), is_heard: false)
+  tab.store(:unsent, box_key, json.encode(saved), is_heard: false)
   tab.click("Hint")
   expect sewn(tab).sum() == 6 and tally(tab) == "0 dead ends · 4 hints"
   tab.visit("/?remnant=easy-10")

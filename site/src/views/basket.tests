@@ -5,7 +5,7 @@ import ../rules/grid { Diamond }
 import ../rules/hint { take_hint }
 import ../rules/panel { Panel }
 import ../rules/pieces { Piece }
-import ../rules/samples { finished, solution }
+import ../rules/samples { finished, saved_work, solution }
 
 // Row by row, the left cuff's upward triangles outnumber the downward ones by 0, 1, 1, 0, 0, -1 and
 // -1. So 0, 1, 2, 2, 2 and 1 upright diamonds cross the lines between its rows. Its downward
@@ -33,7 +33,7 @@ test "on every piece, the basket is used up exactly by some other way of finishi
   piece = Piece.all[each(0..Piece.all.size)]
   diamonds = finished(piece, 1).diamonds
   expect Set.of(diamonds) != Set.of(solution(piece))
-  tab = open_at(piece, diamonds)
+  tab = open_at(piece, saved_work(diamonds))
   [teal, crimson, gold] = sewn(tab) else panic("there are three colors")
   expect tab.texts(css(".basket li"))
     == ["{teal} of {teal} teal", "{crimson} of {crimson} crimson", "{gold} of {gold} gold"]

@@ -1,5 +1,5 @@
 import test_tabs { css, open_tab, wait }
-import ../player { Screen, click, point, sewn, tally, verdict }
+import ../player { Screen, point, sewn, slide, tally, touch, verdict }
 
 with test_tabs
 
@@ -26,19 +26,19 @@ test "a drag stops at the diamond that makes a dead end" {
 
 test "a tap sews, but a touch that's interrupted doesn't" {
   tab = open_tab("/")
-  tab.finger_down(css("#board"), 148.0, 433.0)
+  touch(tab, 12.5, 7.4)
   tab.cancel_touch()
   expect sewn(tab) == [0, 0, 0] and tab.count(css(".ghost-diamond")) == 0
-  tab.finger_down(css("#board"), 148.0, 433.0)
+  touch(tab, 12.5, 7.4)
   tab.finger_up()
   expect sewn(tab) == [1, 0, 0] and tab.count(css(".ghost-diamond")) == 0
 }
 
 test "two fingers sew nothing" {
   tab = open_tab("/")
-  tab.finger_down(css("#board"), 160.0, 606.0)
-  tab.finger_down(css("#board"), 320.0, 606.0, finger: 2)
-  tab.finger_move(css("#board"), 161.0, 606.0)
+  touch(tab, 17.5, 8.0)
+  touch(tab, 17.5, 16.0, finger: 2)
+  slide(tab, 17.5, 8.05)
   tab.finger_up(finger: 2)
   tab.finger_up()
   expect sewn(tab) == [0, 0, 0]
@@ -46,16 +46,13 @@ test "two fingers sew nothing" {
 
 test "nor do three" {
   tab = open_tab("/")
-  for finger in 1..=3 {
-    tab.finger_down(css("#board"), 120.0 + 60.0 * F64(finger), 606.0, finger: finger)
-  }
-
+  for finger in 1..=3 { touch(tab, 17.5, 6.0 + 3.0 * F64(finger), finger: finger) }
   for finger in reverse 1..=3 { tab.finger_up(finger: finger) }
   expect sewn(tab) == [0, 0, 0]
 }
 
 test "in whatever order three fingers come and go, just those that were alone sew" {
-  places = [(148.0, 433.0), (180.0, 606.0), (300.0, 606.0)]
+  places = [(12.5, 7.4), (17.5, 9.0), (17.5, 15.0)]
   tab = open_tab("/")
   var down = List<Int>(), landed = 0, is_alone = false, taps = 0
   for _ in 0..2 * places.size {
@@ -64,10 +61,10 @@ test "in whatever order three fingers come and go, just those that were alone se
       tab.finger_up(finger: down.remove(choice))
       if is_alone { taps += 1 }
     } else {
-      (x, y) = places[landed]
+      (row, column) = places[landed]
       (landed, is_alone) = (landed + 1, down.is_empty())
       down.push(landed)
-      tab.finger_down(css("#board"), x, y, finger: landed)
+      touch(tab, row, column, finger: landed)
     }
   }
 
@@ -76,17 +73,17 @@ test "in whatever order three fingers come and go, just those that were alone se
 
 test "a tap still sews after a pinch, or after a finger was lifted off the edge" {
   tab = open_tab("/")
-  tab.finger_down(css("#board"), 300.0, 433.0)
+  touch(tab, 12.5, 15.0)
   if each(true, false) {
-    tab.finger_down(css("#board"), 200.0, 433.0, finger: 2)
-    tab.finger_move(css("#board"), 280.0, 433.0, finger: 2)
+    touch(tab, 12.5, 10.0, finger: 2)
+    slide(tab, 12.5, 14.0, finger: 2)
     tab.finger_up(finger: 2)
   } else {
-    tab.finger_move(css("#board"), 300.0, 380.0)
+    slide(tab, 10.97, 15.0)
   }
 
   tab.finger_up()
-  tab.finger_down(css("#board"), 148.0, 433.0)
+  touch(tab, 12.5, 7.4)
   tab.finger_up()
   expect sewn(tab) == [1, 0, 0]
 }
@@ -96,17 +93,17 @@ test "a finger that lands just after a dialog closes still stops another" {
   tab = Screen { width: 1024, height: 768 }.open("/")
   for button in ["How to play", "Back to the coat"] { tab.tap(button) }
   wait(250ms)
-  tab.finger_down(css("#board"), 100.0, 542.0)
+  touch(tab, 15.65, 5.0)
   wait(1500ms)
   for _ in 0..3 {
-    tab.finger_down(css("#board"), 160.0, 448.0, finger: 2)
+    touch(tab, 12.93, 8.0, finger: 2)
     tab.finger_up(finger: 2)
     expect sewn(tab) == [0, 0, 0]
   }
 
   tab.finger_up()
   expect sewn(tab) == [0, 0, 0] and tally(tab) == "0 dead ends · 0 hints"
-  tab.finger_down(css("#board"), 140.0, 483.0)
+  touch(tab, 13.95, 7.0)
   tab.finger_up()
   expect verdict(tab)[0] == "Can be finished, with 21 diamonds to go"
 }
@@ -118,7 +115,7 @@ test "and it ends a press that's already begun" {
   tab.pointer_down()
   tab.press_in("How to play", "enter")
   tab.press("escape")
-  tab.finger_down(css("#board"), 100.0, 542.0)
+  touch(tab, 15.65, 5.0)
   tab.pointer_up()
   expect sewn(tab) == [0, 0, 0]
 }

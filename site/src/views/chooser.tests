@@ -1,5 +1,7 @@
 import test_tabs { BrowserTab, css, open_blank_tab, open_tab, wait }
-import ../player { ask_for, heading, open_with_box, open_with_finished, sew_by_hand, sewn }
+import ../player {
+  ask_for, heading, open_with_box, open_with_finished, press_diamonds, sewn, start_over_and_agree,
+}
 import ../rules/pieces { Piece }
 import ../rules/samples { box_with, easy, hard, saved_work, solution, way_to_finish }
 import ../rules/stock { pattern_of }
@@ -17,7 +19,7 @@ fn listed(tab: BrowserTab) -> List<Text> { read_box(tab, "li") }
 
 fn sew_one(tab: BrowserTab, chosen: Remnant) {
   wait(500ms)
-  sew_by_hand(tab, way_to_finish(pattern_of(chosen))[..1])
+  press_diamonds(tab, way_to_finish(pattern_of(chosen))[..1])
 }
 
 test "a grade and a number open that remnant, which isn't listed until it's touched" {
@@ -27,7 +29,7 @@ test "a grade and a number open that remnant, which isn't listed until it's touc
   expect listed(tab).is_empty()
   for button in ["Hint", "Undo"] { tab.click(button) }
   expect listed(tab) == ["Easy 1 begun"]
-  for button in ["Start over", "Unpick it all"] { tab.click(button) }
+  start_over_and_agree(tab)
   expect listed(tab).is_empty()
 }
 
@@ -72,7 +74,7 @@ test "Back and Forward move between the collar and a remnant, each with its own 
   tab = open_tab("/")
   tab.click("Collar")
   wait(500ms)
-  sew_by_hand(tab, solution(:collar)[..1])
+  press_diamonds(tab, solution(:collar)[..1])
   ask_for(tab, "Hard", "5")
   expect tab.is_disabled("Undo")
   sew_one(tab, hard(5))
@@ -137,6 +139,6 @@ test "on a phone the box fits, and the remnant comes into sight but ignores a se
     expect 0.0 <= part.y <= 568.0 - part.height
   }
 
-  sew_by_hand(tab, way_to_finish(pattern_of(hard(1)))[..1])
+  press_diamonds(tab, way_to_finish(pattern_of(hard(1)))[..1])
   expect heading(tab) == "Hard remnant 1" and sewn(tab).sum() == 0
 }

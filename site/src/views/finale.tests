@@ -1,5 +1,8 @@
 import test_tabs { css, open_tab, wait }
-import ../player { finish_by_hints, open_with, open_with_finished, progress_with, tally, verdict }
+import ../player {
+  finish_by_hints, heading, open_with, open_with_finished, progress_with, start_over_and_agree,
+  tally, verdict,
+}
 import ../rules/pieces { Piece }
 import ../rules/samples { saved_work, solution }
 
@@ -16,7 +19,7 @@ test "the last diamond brings out the whole coat, which then tilts" {
 
   // There's no Undo on this screen, so its key shouldn't work either.
   tab.press("ctrl+z")
-  expect tab.texts(css("main h2")) == ["The whole coat"] and tally(tab) == "3 dead ends · 2 hints"
+  expect heading(tab) == "The whole coat" and tally(tab) == "3 dead ends · 2 hints"
   expect tab.texts(css(".score")) == ["10 of 10 panels sewn · 8 stars"]
 
   // The ten charts have 1,014 triangles of cloth, 32 patches and 8 buttons.
@@ -29,16 +32,17 @@ test "the last diamond brings out the whole coat, which then tilts" {
 
 test "a panel of the finished coat can be opened, and leads back to the whole" {
   tab = open_with_finished(Piece.all)
-  expect tab.texts(css("main h2")) == ["The whole coat"]
+  expect heading(tab) == "The whole coat"
   tab.click("Left cuff, starred")
-  expect tab.texts(css("main h2")) == ["Left cuff"] and verdict(tab)[0] == "Finished, with a star!"
+  expect heading(tab) == "Left cuff" and verdict(tab)[0] == "Finished, with a star!"
   tab.click("See the whole coat")
-  expect tab.texts(css("main h2")) == ["The whole coat"]
+  expect heading(tab) == "The whole coat"
 }
 
 test "the whole coat is put away if another tab unpicks some of it" {
   tab = open_with_finished(Piece.all)
   other = open_tab("/")
-  for button in ["Collar, starred", "Start over", "Unpick it all"] { other.click(button) }
-  expect tab.texts(css("main h2")) == ["Left cuff"]
+  other.click("Collar, starred")
+  start_over_and_agree(other)
+  expect heading(tab) == "Left cuff"
 }

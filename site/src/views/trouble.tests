@@ -2,7 +2,7 @@ import test_tabs { BrowserTab, css }
 import ../player { open_at, sewn, verdict }
 import ../rules/model
 import ../rules/pieces { Piece }
-import ../rules/samples { muddled, played }
+import ../rules/samples { muddled, played, saved_work }
 
 with test_tabs
 
@@ -32,7 +32,7 @@ test "a large trouble spot is shaded and numbered in full, with just its free ne
     (Piece.left_tail, 0, 18),
   )
   panel = played(piece, u32(seed), 3)
-  tab = open_at(piece, panel.diamonds)
+  tab = open_at(piece, saved_work(panel.diamonds))
   said = verdict(tab)
   tab.click("Show the trouble spot")
   (purple, white) =
@@ -52,7 +52,7 @@ test "a large trouble spot is shaded and numbered in full, with just its free ne
 
 test "one hint clears several mistakes, and marks and counts each of them" {
   panel = muddled(:right_tail, 40)
-  tab = open_at(:right_tail, panel.diamonds)
+  tab = open_at(:right_tail, saved_work(panel.diamonds))
   for button in ["Show the trouble spot", "Hint"] { tab.click(button) }
   gone = panel.diamonds.size - sewn(tab).sum()
   expect 1 < gone < panel.diamonds.size

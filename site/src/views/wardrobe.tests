@@ -1,8 +1,8 @@
 import json
 import test_tabs { css, open_tab }
 import ../player {
-  finish_by_hints, open_with, open_with_finished, open_with_text, progress_with, save_unheard, sewn,
-  tally, verdict,
+  coat_key, finish_by_hints, heading, open_at, open_with, open_with_finished, progress_with,
+  reload_with, save_cuff_unheard, sewn, start_over_and_agree, tally, verdict,
 }
 import ../rules/samples { saved_work, solution }
 import ../rules/work { Count }
@@ -13,7 +13,7 @@ test "each panel keeps its own work, through a change of panel and a reload" {
   tab = open_tab("/")
   for button in ["Hint", "Waist", "Hint", "Hint"] { tab.click(button) }
   tab.reload()
-  expect tab.texts(css("main h2")) == ["Waist"] and tally(tab) == "0 dead ends · 2 hints"
+  expect heading(tab) == "Waist" and tally(tab) == "0 dead ends · 2 hints"
   expect verdict(tab)[0] == "Can be finished, with 52 diamonds to go"
   expect tab.count(css("[aria-label=Waist] .silk")) == 2 and tab.count(css(".piece .silk")) == 3
   tab.click("Left cuff")
@@ -32,13 +32,13 @@ test "work outlasts a crash of the browser" {
 test "a coat that an earlier version saved is carried on, and doesn't come back once it's changed" {
   tab = open_tab("/")
   earlier = json.encode(progress_with([:left_cuff, :collar]))
-  tab.store(:local, "harlequin-coat", earlier)
+  tab.store(:local, coat_key, earlier)
   tab.reload()
   expect tab.texts(css(".score")) == ["2 of 10 panels sewn · 2 stars"]
-  for button in ["Start over", "Unpick it all"] { tab.click(button) }
+  start_over_and_agree(tab)
   tab.reload()
   expect tab.texts(css(".score")) == ["1 of 10 panels sewn · 1 star"]
-  expect tab.stored(:local, "harlequin-coat") == earlier
+  expect tab.stored(:local, coat_key) == earlier
 }
 
 test "Undo doesn't reach into another panel, but outlasts a press on the same one" {
@@ -46,7 +46,7 @@ test "Undo doesn't reach into another panel, but outlasts a press on the same on
   for button in ["Hint", "Left cuff"] { tab.click(button) }
   expect tab.is_enabled("Undo")
   tab.press_in("Collar", "enter")
-  expect tab.texts(css("main h2")) == ["Collar"] and tab.is_disabled("Undo")
+  expect heading(tab) == "Collar" and tab.is_disabled("Undo")
 }
 
 test "a panel that took hints is counted as sewn, but earns no star" {
@@ -57,7 +57,7 @@ test "a panel that took hints is counted as sewn, but earns no star" {
     and tab.count(css(".star")) == 1
   expect tab.is_visible("Left cuff, sewn") and tab.is_visible("Right cuff, starred")
   tab.click("Next panel")
-  expect tab.texts(css("main h2")) == ["Collar"]
+  expect heading(tab) == "Collar"
 }
 
 test "two tabs sew by turns, and neither loses or undoes the other's work" {
@@ -83,8 +83,7 @@ test "Undo and Redo outlast what another tab does on another panel" {
 
 test "the game goes on when what's saved is nonsense, or nothing can be saved" {
   tab = open_tab("/")
-  tab.store(:unsent, "harlequin-coat", "moths")
-  tab.reload()
+  reload_with(tab, coat: "moths")
   tab.set_storage_full(true)
   tab.click("Hint")
   tab.click("Hint")
@@ -108,7 +107,8 @@ test "a flaw in one part of a save loses only that part, and the next move keeps
     (`"waist"`, `"hat"`, "2 of 10 panels sewn · 2 stars"),
   )
   text = json.encode(progress_with([:left_cuff, :collar, :waist]))
-  tab = open_with_text(text.replace(sound, flawed))
+  tab = open_tab("/")
+  reload_with(tab, coat: text.replace(sound, flawed))
   expect tab.texts(css(".score")) == [score]
   for button in ["Left tail", "Hint"] { tab.click(button) }
   tab.reload()
@@ -117,9 +117,7 @@ test "a flaw in one part of a save loses only that part, and the next move keeps
 
 test "a hint can't bring a saved count round to none, or overflow it" {
   (hints, shown) = each((-1, "2 hints"), (Int(Count.max_value()), "4,294,967,295 hints"))
-  var saved = progress_with([])
-  saved.works[:left_cuff] = saved_work(solution(:left_cuff)[1..], hints: hints)
-  tab = open_with(saved)
+  tab = open_at(:left_cuff, saved_work(solution(:left_cuff)[1..], hints: hints))
   tab.click("Hint")
   expect tally(tab) == "0 dead ends · {shown}" and verdict(tab)[0] == "Finished!"
 }
@@ -129,9 +127,7 @@ test "a tab that hasn't yet heard of another's move doesn't erase its diamonds o
     each(("Hint", 6, "2 dead ends · 4 hints"), ("Undo", 5, "2 dead ends · 3 hints"))
   tab = open_tab("/")
   tab.click("Hint")
-  var saved = progress_with([])
-  saved.works[:left_cuff] = saved_work(solution(:left_cuff)[..5], dead_ends: 2, hints: 3)
-  save_unheard(tab, saved)
+  save_cuff_unheard(tab, saved_work(solution(:left_cuff)[..5], dead_ends: 2, hints: 3))
   tab.click(button)
   expect sewn(tab).sum() == sewn_after and tally(tab) == shown
   tab.reload()
