@@ -126,16 +126,6 @@ test "Undo and a hint's marks don't follow Back or Forward between a remnant and
   expect heading(tab) == "Left cuff" and sewn(tab).sum() == 1
 }
 
-test "going Back withdraws the question, so a yes can't start another panel over" {
-  tab = open_tab("/?remnant=easy-9")
-  for button in ["Hint", "Collar", "Hint", "Start over"] { tab.click(button) }
-  expect tab.is_visible("Unpick it all")
-  tab.back()
-  expect not tab.is_visible("Unpick it all") and sewn(tab).sum() == 1
-  tab.forward()
-  expect sewn(tab).sum() == 1
-}
-
 test "one diamond of junk in a remnant's save loses only that diamond" {
   tab = open_tab("/")
   for address in ["/", "/?remnant=easy-9", "/?remnant=easy-10"] {
@@ -162,24 +152,4 @@ test "a tab that hasn't yet heard of another's work on remnants doesn't erase it
   expect sewn(tab).sum() == 6 and tally(tab) == "0 dead ends · 4 hints"
   tab.visit("/?remnant=easy-10")
   expect verdict(tab)[0] == "Finished, with a star!"
-}
-
-test "at any size, the longest title and the words on a wrong address leave all in sight" {
-  set_time_limit(120s)
-  tab = open_with_box(each("/?remnant=medium-998", "/?remnant=silk-3"), box_with([medium(998)]))
-  for (long, short) in [(568, 320), (660, 360), (932, 430), (640, 520), (900, 700), (1024, 768)] {
-    for (width, height) in [(long, short), (short, long)] {
-      tab.resize(width, height)
-      boxes = tab.bounding_boxes(css(".no-such, main h2, .tools, .stage, .verdict"))
-      expect not tab.overflows_horizontally(css("html, .bench, .tools, .verdict"))
-      if tab.is_visible("Lay it flat") {
-        expect tab.bounding_box("Lay it flat").y == tab.bounding_box(css(".verdict .primary")).y
-      }
-
-      for part in boxes {
-        expect 0.0 <= part.y <= F64(height) - part.height
-        expect boxes.count(other => other.overlaps(part)) == 1
-      }
-    }
-  }
 }

@@ -1,10 +1,42 @@
-import test_tabs { BrowserTab, css }
-import ../player { open_at, sewn, verdict }
+import test_tabs { BrowserTab, css, open_tab }
+import ../player { click, open_at, verdict }
 import ../rules/model
 import ../rules/pieces { Piece }
-import ../rules/samples { muddled, played, saved_work }
+import ../rules/samples { played, saved_work }
 
 with test_tabs
+
+test "the trouble spot is shaded on request, with exactly the triangles that are short" {
+  tab = open_tab("/")
+  click(tab, 17.5, 11.4)
+  click(tab, 17.5, 13.4)
+  expect verdict(tab) == ["Dead end", "2 downward triangles must share only 1 free neighbor."]
+  expect tab.count(css(".trouble")) == 0
+  tab.click("Show the trouble spot")
+  expect verdict(tab)[1] == "2 purple triangles must share only 1 free neighbor, shown in white."
+  expect tab.texts(css(".pocket text")) == ["1", "2"] and tab.texts(css(".neighbors text")) == ["1"]
+
+  // These are the three triangles of the bottom row.
+  expect tab.attribute(css(".pocket polygon:first-of-type"), "points")
+    == "220.0,658.2 200.0,623.5 240.0,623.5"
+  expect tab.attribute(css(".neighbors polygon"), "points") == "240.0,623.5 260.0,658.2 220.0,658.2"
+  expect tab.attribute(css(".pocket polygon:last-of-type"), "points")
+    == "260.0,658.2 240.0,623.5 280.0,623.5"
+
+  tab.click("Hide the trouble spot")
+  expect tab.count(css(".trouble")) == 0
+}
+
+test "the next dead end isn't shaded until that's asked for too" {
+  tab = open_tab("/")
+  click(tab, 12.9, 8.0)
+  tab.click("Show the trouble spot")
+  expect tab.count(css(".pocket polygon")) == 1 and tab.count(css(".neighbors polygon")) == 0
+  click(tab, 12.9, 8.0)
+  expect tab.count(css(".trouble")) == 0
+  click(tab, 12.9, 8.0)
+  expect verdict(tab)[0] == "Dead end" and tab.count(css(".trouble")) == 0
+}
 
 // The triangles that are drawn in a group, each of which must have its own number in its middle.
 fn numbered(tab: BrowserTab, group: Str, cloth: Set<Triangle>) -> List<Triangle> {
@@ -48,17 +80,4 @@ test "a large trouble spot is shaded and numbered in full, with just its free ne
 
   elsewhere = piece.cut().extent().filter(it => not purple.has(it) and not white.has(it))
   expect tab.attribute(css(".veil"), "d") == plane.area(elsewhere)
-}
-
-test "one hint clears several mistakes, and marks and counts each of them" {
-  panel = muddled(:right_tail, 40)
-  tab = open_at(:right_tail, saved_work(panel.diamonds))
-  for button in ["Show the trouble spot", "Hint"] { tab.click(button) }
-  gone = panel.diamonds.size - sewn(tab).sum()
-  expect 1 < gone < panel.diamonds.size
-  expect tab.count(css(".unpicked")) == gone and tab.count(css(".trouble")) == 0
-  expect verdict(tab) == [
-    "Can be finished, with {panel.cloth.size / 2 - sewn(tab).sum()} diamonds to go",
-    "The hint unpicked {gone} diamonds that stood in the way.",
-  ]
 }

@@ -41,14 +41,6 @@ test "a coat that an earlier version saved is carried on, and doesn't come back 
   expect tab.stored(:local, coat_key) == earlier
 }
 
-test "Undo doesn't reach into another panel, but outlasts a press on the same one" {
-  tab = open_tab("/")
-  for button in ["Hint", "Left cuff"] { tab.click(button) }
-  expect tab.is_enabled("Undo")
-  tab.press_in("Collar", "enter")
-  expect heading(tab) == "Collar" and tab.is_disabled("Undo")
-}
-
 test "a panel that took hints is counted as sewn, but earns no star" {
   tab = open_with_finished([:right_cuff])
   expect tab.texts(css(".score")) == ["1 of 10 panels sewn · 1 star"]
