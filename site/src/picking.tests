@@ -107,7 +107,7 @@ test "whatever scrolls under a double press on the small coat, the panel is only
   }
 }
 
-test "so it is by a double press in the box of remnants, or on the next panel's button" {
+test "a double press in the box of remnants, or on the next panel's button, only opens the panel" {
   set_time_limit(120s)
   screen = small_screens[each(0..small_screens.size)]
   tab = open_half_sewn_coat(screen)

@@ -1,4 +1,4 @@
-// A diamond is pinned, spared and saved as the ticket's cases say.
+// A pinned diamond stays sewn, a hint asks before it takes out a pin, and pins are saved.
 import random
 import test_tabs { BrowserTab, css, open_tab, wait }
 import ./player {
@@ -244,7 +244,7 @@ test "if the pinned diamonds make a dead end by themselves, a hint asks before i
   expect tab.is_visible("Take out 1 pin")
 }
 
-test "that question is withdrawn by going Back, or by another tab's move" {
+test "the question about pins is withdrawn by going Back, or by another tab's move" {
   tab = open_with_pinned_dead_end()
   ask_for(tab, "Easy", "7")
   for button in ["Left cuff", "Hint"] { tab.click(button) }
@@ -318,7 +318,7 @@ fn leave_a_way(diamonds: [Diamond]) -> Bool {
   pairings(uncovered(Piece.left_cuff.cut().cloth, diamonds)) > 0
 }
 
-test "whatever is pinned, all that the question says is true by the plain model" {
+test "whatever is pinned, all that a hint's question says is true by the plain model" {
   set_time_limit(120s)
   seed = u32(each(0..24))
   bare = Panel(Piece.left_cuff.cut().cloth)

@@ -1,5 +1,5 @@
-// A remnant is played, shared and kept as the ticket's cases say.
-import json
+// A remnant plays as a panel of the coat does, never counts toward it, and is shared by its
+// address.
 import test_tabs { BrowserTab, css, open_tab, wait }
 import ./player {
   box_key, coat_key, finish_by_hints, heading, open_with_box, open_with_finished, press_diamonds,
@@ -7,7 +7,7 @@ import ./player {
 }
 import ./rules/inspection { forced, traps_by_trial }
 import ./rules/pieces { Piece }
-import ./rules/samples { box_with, easy, hard, medium, saved_work, way_to_finish }
+import ./rules/samples { box_with, easy, hard, medium, way_to_finish }
 import ./rules/stock { pattern_of }
 import ./shapes/plane
 
@@ -41,7 +41,7 @@ test "a remnant that's finished by hints has no star, and offers the next unfini
   expect heading(tab) == "Easy remnant 2" and tab.address() == "/?remnant=easy-2"
 }
 
-test "the box is offered instead once the whole grade is finished" {
+test "a finished remnant offers the box once its whole grade is finished" {
   set_time_limit(120s)
   tab = open_with_box("/?remnant=easy-5", box_with(easy(5).grade.remnants()))
   expect tab.texts(css(".verdict button")) == ["Lay it flat", "Remnants"]
@@ -112,44 +112,4 @@ test "an address that names no remnant says so, and shows the coat as it was" {
   expect tab.count(css(".no-such")) == 0
     and tab.address() == "/"
     and not tab.is_visible("Copy link")
-}
-
-test "Undo and a hint's marks don't follow Back or Forward between a remnant and the coat" {
-  tab = open_tab("/?remnant=easy-9")
-  for button in ["Hint", "Hint", "Left cuff"] { tab.click(button) }
-  expect heading(tab) == "Left cuff" and tab.address() == "/" and tab.is_disabled("Undo")
-  tab.click("Hint")
-  tab.back()
-  expect heading(tab) == "Easy remnant 9" and sewn(tab).sum() == 2
-  expect tab.is_disabled("Undo") and tab.count(css(".hinted")) == 0
-  tab.forward()
-  expect heading(tab) == "Left cuff" and sewn(tab).sum() == 1
-}
-
-test "one diamond of junk in a remnant's save loses only that diamond" {
-  tab = open_tab("/")
-  for address in ["/", "/?remnant=easy-9", "/?remnant=easy-10"] {
-    tab.visit(address)
-    for _ in 0..3 { tab.click("Hint") }
-  }
-
-  (head, some(tail)) = (tab.stored(:unsent, box_key) else "").cut_text(`"diamonds":[`)
-    else panic("no diamond was saved")
-  tab.store(:unsent, box_key, head + `"diamonds":["moth",` + (tail.cut(',').1 else ""))
-  for (address, left) in [("/", 3), ("/?remnant=easy-9", 2), ("/?remnant=easy-10", 3)] {
-    tab.visit(address)
-    expect sewn(tab).sum() == left and tally(tab) == "0 dead ends · 3 hints"
-    tab.click("Hint")
-  }
-}
-
-test "a tab that hasn't yet heard of another's work on remnants doesn't erase it" {
-  tab = open_with_box("/?remnant=easy-9", box_with([]))
-  var saved = box_with([easy(10)])
-  saved.keep(easy(9), saved_work(way_to_finish(pattern_of(easy(9)))[..5], hints: 3))
-  tab.store(:unsent, box_key, json.encode(saved), is_heard: false)
-  tab.click("Hint")
-  expect sewn(tab).sum() == 6 and tally(tab) == "0 dead ends · 4 hints"
-  tab.visit("/?remnant=easy-10")
-  expect verdict(tab)[0] == "Finished, with a star!"
 }

@@ -1,5 +1,5 @@
 // How far Undo and Redo reach, and what ends them.
-import test_tabs { open_tab }
+import test_tabs { css, open_tab }
 import ./player { heading, sewn }
 
 with test_tabs
@@ -21,4 +21,16 @@ test "Undo doesn't reach into another panel, but outlasts a press on the same on
   expect tab.is_enabled("Undo")
   tab.press_in("Collar", "enter")
   expect heading(tab) == "Collar" and tab.is_disabled("Undo")
+}
+
+test "Undo and a hint's marks don't follow Back or Forward between a remnant and the coat" {
+  tab = open_tab("/?remnant=easy-9")
+  for button in ["Hint", "Hint", "Left cuff"] { tab.click(button) }
+  expect heading(tab) == "Left cuff" and tab.address() == "/" and tab.is_disabled("Undo")
+  tab.click("Hint")
+  tab.back()
+  expect heading(tab) == "Easy remnant 9" and sewn(tab).sum() == 2
+  expect tab.is_disabled("Undo") and tab.count(css(".hinted")) == 0
+  tab.forward()
+  expect heading(tab) == "Left cuff" and sewn(tab).sum() == 1
 }

@@ -17,13 +17,13 @@ test "the proof that no finish tears applies to each piece, and to the whole coa
   }
 }
 
-test "it applies to every remnant too" {
+test "the proof that no finish tears applies to every remnant" {
   cut = pattern_of(Remnant { grade: each(Grade.easy, :medium, :hard), number: each(1..1000) }).cut
   (sample, vertices) = sample_of(cut)
   claim is_witness(cut, sample, vertices)
 }
 
-test "it doesn't apply to a ring round a triangular hole, which is an endless staircase" {
+test "the proof that no finish tears leaves out an endless staircase round a triangular hole" {
   cut = Cut.from_chart(0, 0, "  ^v^\n ^v v^\n v^v^v")
   (sample, vertices) = sample_of(cut)
   expect vertices.size > Set.of(cut.extent().flat_map(plane.corners)).size

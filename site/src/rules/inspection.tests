@@ -1,4 +1,5 @@
-// What a remnant has to be, in the ticket's words. None of it knows how remnants are cut.
+// What a remnant has to be: one ragged piece, with its grade's numbers of diamonds and traps, and
+// with at most a third of its diamonds forced. None of this knows how remnants are cut.
 import ../shapes/plane
 import ./cut { Cut }
 import ./grid { Diamond, Triangle }

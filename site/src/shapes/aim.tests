@@ -7,7 +7,7 @@ test "a pointer aims across the nearest side" {
   expect Aim.at(point)?.diamond(hexagon()) == wanted
 }
 
-test "if that side is taken, it aims across the next nearest" {
+test "if the nearest side is taken, a pointer aims across the next nearest" {
   var panel = hexagon()
   expect panel.sew(diamond(2, 3, :right))
   expect Aim.at(Point { x: 62.0, y: 67.0 })?.diamond(panel) == diamond(1, 3, :right)

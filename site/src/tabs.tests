@@ -1,6 +1,13 @@
+// Tabs share their work, and none loses or undoes another's.
+import json
 import random
 import test_tabs { BrowserTab, css, open_tab }
-import ./player { ask_for, heading, sewn, start_over_and_agree, tally }
+import ./player {
+  ask_for, box_key, heading, open_with_box, save_cuff_unheard, sewn, start_over_and_agree, tally,
+  verdict,
+}
+import ./rules/samples { at, box_with, easy, saved_work, solution, way_to_finish }
+import ./rules/stock { pattern_of }
 
 with test_tabs
 
@@ -69,7 +76,7 @@ test "two tabs share all their work, and each keeps Undo until the other changes
   take_turns([:cuff, :collar], each(0..4))
 }
 
-test "so they do on remnants, and work on one never changes another's or the coat's" {
+test "two tabs share their work on remnants, and work on one never changes another's or the coat's" {
   set_time_limit(120s)
   (first, seed) = each((Spot.cuff, 1), (Spot.medium, 2))
   take_turns([first, :easy], seed)
@@ -100,4 +107,48 @@ fn expect_to_show(seat: Seat, sewing: Sewing) {
   expect tally(seat.tab) == "0 dead ends · {sewing.hints.with_noun("hint", "hints")}"
   expect seat.tab.is_enabled("Undo") == (seat.undos > 0)
   expect seat.tab.is_enabled("Redo") == (seat.redos > 0)
+}
+
+test "two tabs sew by turns, and neither loses or undoes the other's work" {
+  (first, second) = (open_tab("/"), open_tab("/"))
+  first.click("Hint")
+  second.click("Hint")
+  expect sewn(first).sum() == 2 and first.is_disabled("Undo")
+  second.click("Collar")
+  second.click("Hint")
+  first.click("Hint")
+  expect sewn(first).sum() == 3 and sewn(second).sum() == 1
+  expect second.count(css(".piece .silk")) == 4
+}
+
+test "Undo and Redo outlast what another tab does on another panel" {
+  (first, second) = (open_tab("/"), open_tab("/"))
+  for button in ["Hint", "Hint", "Undo"] { first.click(button) }
+  for button in ["Collar", "Hint"] { second.click(button) }
+  expect first.is_enabled("Undo") and first.is_enabled("Redo")
+  first.click("Redo")
+  expect sewn(first).sum() == 2 and sewn(second).sum() == 1
+}
+
+test "a tab that hasn't yet heard of another's move doesn't erase its diamonds or its counts" {
+  (button, sewn_after, shown) =
+    each(("Hint", 6, "2 dead ends · 4 hints"), ("Undo", 5, "2 dead ends · 3 hints"))
+  tab = open_tab("/")
+  tab.click("Hint")
+  save_cuff_unheard(tab, saved_work(solution(:left_cuff)[..5], dead_ends: 2, hints: 3))
+  tab.click(button)
+  expect sewn(tab).sum() == sewn_after and tally(tab) == shown
+  tab.reload()
+  expect sewn(tab).sum() == sewn_after and tally(tab) == shown
+}
+
+test "a tab that hasn't yet heard of another's work on remnants doesn't erase it" {
+  tab = open_with_box("/?remnant=easy-9", box_with([]))
+  var saved = box_with([easy(10)])
+  saved.keep(easy(9), saved_work(way_to_finish(pattern_of(easy(9)))[..5], hints: 3))
+  tab.store(:unsent, box_key, json.encode(saved), is_heard: false)
+  tab.click("Hint")
+  expect sewn(tab).sum() == 6 and tally(tab) == "0 dead ends · 4 hints"
+  tab.visit("/?remnant=easy-10")
+  expect verdict(tab)[0] == "Finished, with a star!"
 }
