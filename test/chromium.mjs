@@ -78,6 +78,8 @@ export async function visit(address, { asStranger = false } = {}) {
   await send("Page.navigate", { url: origin + address })
 }
 
+export const drawn = () => run("new Promise(drawn => requestAnimationFrame(() => setTimeout(drawn)))")
+
 export const click = label => run(`[...document.querySelectorAll("button")]
   .find(button => button.textContent.trim() === "${label}").click()`)
 

@@ -2,7 +2,7 @@
 // While a finger rests on the panel, no other press sews, unpicks or pins. A page test has no pen.
 import assert from "node:assert/strict"
 import { setTimeout as sleep } from "node:timers/promises"
-import { click, drive, run, see, send, visit } from "./chromium.mjs"
+import { click, drawn, drive, run, see, send, visit } from "./chromium.mjs"
 
 async function openBareCuff() {
   await visit("/", { asStranger: true })
@@ -17,7 +17,6 @@ async function openBareCuff() {
 const onCloth = (row, column) => run(`new DOMPoint(${column * 20}, ${row * 34.641})
   .matrixTransform(document.querySelector("#board").getScreenCTM()).toJSON()`)
 
-const drawn = () => run("new Promise(drawn => requestAnimationFrame(() => setTimeout(drawn)))")
 const read = selector => run(`document.querySelector("${selector}").textContent`)
 
 // This acts on just the fingers that are listed, but an end with none lifts them all.

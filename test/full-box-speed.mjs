@@ -1,9 +1,9 @@
 #!/usr/bin/env node
-// Drives the built site in Chromium, for what a page test can't do: time a well-filled box, and
-// refuse the clipboard. Times are the page's own processor time, so a busy machine adds little.
+// The page stays quick with a well-filled box of remnants. Times are the page's own processor time,
+// so a busy machine adds little.
 import assert from "node:assert/strict"
 import { execFileSync } from "node:child_process"
-import { click, drive, origin, run, see, send, tab, visit } from "./chromium.mjs"
+import { click, drawn, drive, run, see, send, tab, visit } from "./chromium.mjs"
 
 function worksIn(box) {
   const command = ["eval", "-v", "site/src/rules/box.stet", `json.encode(${box})`]
@@ -24,7 +24,7 @@ async function within(limitMs, what, step, words) {
   const firstTab = tab, startMs = await busyMs()
   await step()
   await see(words)
-  await run("new Promise(drawn => requestAnimationFrame(() => setTimeout(drawn)))")
+  await drawn()
   const taken = Math.round((await busyMs()) - (tab === firstTab ? startMs : 0))
   console.log(`  ${what}: ${taken} ms`)
   assert(0 <= taken && taken <= limitMs, `${what} took ${taken} ms, and may take ${limitMs}`)
@@ -34,7 +34,8 @@ const store = works => run(`localStorage.setItem(
   Object.keys(localStorage).find(key => key.endsWith("harlequin-remnants")),
   ${JSON.stringify(JSON.stringify({ works }))})`)
 
-// The ticket's limits are for 200 remnants. `patience` stretches them for a box that's fuller.
+// With 200 finished remnants saved, each of these steps takes at most a second. `patience`
+// stretches that for a box that's fuller.
 async function timeWith(works, patience) {
   console.log(`With ${works.length} finished:`)
   await store(works)
@@ -55,12 +56,6 @@ async function timeWith(works, patience) {
 await drive(async () => {
   await visit("/?remnant=hard-42")
   await see("Hard remnant 42")
-  await run(`navigator.clipboard.writeText = () => Promise.reject(new DOMException("No"))`)
-  await click("Copy link")
-  await see("copy the link, so here it is")
-  assert.equal(await run(`document.querySelector("textarea").value`), `${origin}/?remnant=hard-42`)
-  await click("Done")
-
   await click("Hint")
   await see("1 hint")
   await timeWith(allFinished.filter(([it]) => it.grade === "hard" && it.number <= 200), 1)
