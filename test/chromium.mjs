@@ -79,6 +79,7 @@ export async function visit(address, { asStranger = false } = {}) {
 }
 
 export const drawn = () => run("new Promise(drawn => requestAnimationFrame(() => setTimeout(drawn)))")
+export const read = selector => run(`document.querySelector("${selector}").textContent`)
 
 export const click = label => run(`[...document.querySelectorAll("button")]
   .find(button => button.textContent.trim() === "${label}").click()`)

@@ -2,7 +2,8 @@
 // While a finger rests on the panel, no other press sews, unpicks or pins. A page test has no pen.
 import assert from "node:assert/strict"
 import { setTimeout as sleep } from "node:timers/promises"
-import { click, drawn, drive, run, see, send, visit } from "./chromium.mjs"
+import { click, drawn, drive, read, run, see, send, visit } from "./chromium.mjs"
+import { middleOf, onCloth, press, touch } from "./pointers.mjs"
 
 async function openBareCuff() {
   await visit("/", { asStranger: true })
@@ -12,42 +13,6 @@ async function openBareCuff() {
   await see("22 diamonds to go")
   await drawn()
 }
-
-// Row 12.5 is halfway down row 12, and column 7.5 is on the side between columns 7 and 8.
-const onCloth = (row, column) => run(`new DOMPoint(${column * 20}, ${row * 34.641})
-  .matrixTransform(document.querySelector("#board").getScreenCTM()).toJSON()`)
-
-const read = selector => run(`document.querySelector("${selector}").textContent`)
-
-// This acts on just the fingers that are listed, but an end with none lifts them all.
-async function touch(type, ...fingers) {
-  const touchPoints = fingers.map(({ id, x, y }) => ({ id, x, y }))
-  await send("Input.dispatchTouchEvent", { type, touchPoints })
-  await drawn()
-}
-
-async function press(pointerType, from, to = from) {
-  if (pointerType === "finger") {
-    await touch("touchStart", { id: 9, ...from })
-    if (to !== from) await touch("touchMove", { id: 9, ...to })
-    return touch("touchEnd", { id: 9, ...to })
-  }
-
-  const steps = [
-    ["mouseMoved", from, "none"],
-    ["mousePressed", from, "left"],
-    ["mouseMoved", to, "left"],
-    ["mouseReleased", to, "left"],
-  ]
-  for (const [type, { x, y }, button] of steps) {
-    await send("Input.dispatchMouseEvent", { type, x, y, pointerType, button, clickCount: 1 })
-  }
-  await drawn()
-}
-
-const middleOf = label => run(`(box => ({ x: box.x + box.width / 2, y: box.y + box.height / 2 }))(
-  [...document.querySelectorAll("button, .piece")]
-    .find(it => (it.ariaLabel ?? it.textContent.trim()) === "${label}").getBoundingClientRect())`)
 
 async function swapPanels() {
   for (const title of ["Collar", "Left cuff"]) {

@@ -2,8 +2,8 @@
 import random
 import test_tabs { BrowserTab, css, open_tab, wait }
 import ./player {
-  ask_for, box_key, heading, open_at, open_with_finished, point, press_diamonds, reload_with,
-  save_cuff_unheard, start_over_and_agree, tally, verdict,
+  ask_for, box_key, heading, is_pinning, open_at, open_with_finished, pin, point, press_diamonds,
+  reload_with, save_cuff_unheard, start_over_and_agree, tally, verdict,
 }
 import ./rules/grid { Diamond }
 import ./rules/model { pairings, uncovered }
@@ -25,14 +25,6 @@ const trio: List<Diamond> = [
   diamond(8, 18, :left),
   diamond(9, 17, :left),
 ]
-
-fn pin(tab: BrowserTab, diamonds: [Diamond]) {
-  tab.click("Pins")
-  press_diamonds(tab, diamonds)
-  tab.click("Pins")
-}
-
-fn is_pinning(tab: BrowserTab) -> Bool { tab.attribute("Pins", "aria-pressed") == "true" }
 
 // The board has just these diamonds, and just these pins.
 fn expect_board(tab: BrowserTab, diamonds: [Diamond], pins: [Diamond]) {
@@ -86,6 +78,38 @@ test "the keyboard pins with the button on or off, and the cursor says so" {
   expect tab.texts(css(".stage .sr-only")) == ["Row 12, column 7: left diamond sewn"]
   for key in ["down", "enter", "p"] { tab.press(key) }
   expect_board(tab, [diamond(12, 8, :left)], [])
+}
+
+// The left cuff's first hint sews this.
+const teal = diamond(12, 8, :left)
+
+test "with Pins on, a hint sews without pinning, and pinning that diamond ends the hint's marks" {
+  tab = open_tab("/")
+  for button in ["Pins", "Hint"] { tab.click(button) }
+  expect_board(tab, [teal], [])
+  expect is_pinning(tab) and tab.count(css(".hinted")) == 1
+  expect verdict(tab)[1] == "The hint sewed a triangle that had only one free neighbor left."
+  press_diamonds(tab, [teal])
+  expect_board(tab, [teal], [teal])
+  expect tab.count(css(".hinted")) == 0
+  expect verdict(tab)[1] == "Press a diamond to pin or unpin it. Switch Pins off to sew."
+}
+
+test "the page says that a diamond is pinned only until Pins is switched or the panel is left" {
+  set_time_limit(120s)
+  tab = open_tab("/")
+  for button in ["Pins", "Hint"] { tab.click(button) }
+  press_diamonds(tab, [teal])
+  tab.click("Pins")
+  for buttons in [["Pins", "Pins"], ["Collar", "Left cuff"]] {
+    press_diamonds(tab, [teal])
+    expect verdict(tab)[1] == "That diamond is pinned. To unpin it, switch Pins on and press it."
+    for button in buttons { tab.click(button) }
+    expect verdict(tab)[1]
+      == "Every free triangle can still find a partner. Press a diamond to unpick it."
+  }
+
+  expect_board(tab, [teal], [teal])
 }
 
 test "at a dead end, a hint unpicks the newer diamond, or the older if the newer is pinned" {

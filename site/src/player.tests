@@ -43,6 +43,13 @@ pub fn press_diamonds(tab: BrowserTab, diamonds: [Diamond]) {
   }
 }
 
+// Pins has to be off, and is left off.
+pub fn pin(tab: BrowserTab, diamonds: [Diamond]) {
+  tab.click("Pins")
+  press_diamonds(tab, diamonds)
+  tab.click("Pins")
+}
+
 pub data Screen { width: Int, height: Int, has_touch: Bool = true }
 
 pub fn Screen.open(self, address: Str) -> BrowserTab {
@@ -90,6 +97,8 @@ pub fn verdict(tab: BrowserTab) -> List<Text> { tab.texts(css(".verdict h3, .ver
 pub fn heading(tab: BrowserTab) -> Text { tab.texts(css("main h2")).join("") }
 
 pub fn tally(tab: BrowserTab) -> Text { tab.texts(css(".tally")).join("") }
+
+pub fn is_pinning(tab: BrowserTab) -> Bool { tab.attribute("Pins", "aria-pressed") == "true" }
 
 pub fn finish_by_hints(tab: BrowserTab) {
   while tab.is_visible("Hint") and tab.is_enabled("Hint") { tab.click("Hint") }

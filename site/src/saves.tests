@@ -40,6 +40,21 @@ test "the game goes on when what's saved is nonsense, or nothing can be saved" {
   expect sewn(tab).sum() == 2
 }
 
+test "a save that isn't JSON is passed over without a word, and its text is kept" {
+  set_time_limit(120s)
+  (address, key, to_go) = each(("/", coat_key, 21), ("/?remnant=easy-1", box_key, 29))
+  tab = open_tab(address)
+  bare = tab.screen()
+  tab.click("Hint")
+  tab.store(:unsent, key, "moths")
+  tab.reload()
+  expect tab.screen() == bare and tally(tab) == "0 dead ends · 0 hints"
+  tab.click("Hint")
+  tab.reload()
+  expect verdict(tab)[0] == "Can be finished, with {to_go} diamonds to go"
+  expect tab.stored(:unsent, "{key}.unread") == "moths"
+}
+
 test "an impossible count in a save isn't shown, earns no star and loses no sewing" {
   (dead_ends, hints, shown) =
     each((-1, -3, "1 dead end · 1 hint"), (0, 1 << 40, "0 dead ends · 1 hint"))

@@ -1,4 +1,4 @@
-// How far Undo and Redo reach, and what ends them.
+// How far Undo and Redo reach, and what ends them. test/undo-limit.mjs goes back 1,000 moves.
 import test_tabs { css, open_tab }
 import ./player { heading, sewn }
 

@@ -1,6 +1,10 @@
 // When a press doesn't count. picking.tests has the double press that picks a panel.
-import test_tabs { css, open_tab, wait }
-import ../player { Screen, click, point, sewn, slide, tally, touch, verdict }
+import test_tabs { BrowserTab, css, open_tab, wait }
+import ../player {
+  Screen, click, heading, is_pinning, pin, point, press_diamonds, sewn, slide, tally, touch,
+  verdict,
+}
+import ../rules/samples { diamond }
 
 with test_tabs
 
@@ -30,6 +34,33 @@ test "however a dialog closes, the cloth ignores a press at once, but not one a 
   wait(500ms)
   click(tab, 12.5, 7.4)
   expect sewn(tab) == [1, 0, 0]
+}
+
+// test/refused-clipboard.mjs does the same after the dialog that shows a link.
+fn expect_only_a_later_press_to_sew(tab: BrowserTab, row: F64, column: F64) {
+  before = sewn(tab).sum()
+  click(tab, row, column)
+  expect sewn(tab).sum() == before
+  wait(1s)
+  click(tab, row, column)
+  expect sewn(tab).sum() == before + 1
+}
+
+test "after the question about pins, the cloth ignores a press at once, but not a second later" {
+  set_time_limit(120s)
+  tab = open_tab("/")
+  dead_end = [diamond(13, 7, :upright), diamond(13, 9, :right)]
+  press_diamonds(tab, dead_end)
+  pin(tab, dead_end)
+  for button in ["Hint", "Keep my pins"] { tab.click(button) }
+  expect_only_a_later_press_to_sew(tab, 16.5, 16.6)
+  expect sewn(tab).sum() == 3
+}
+
+test "after the box of remnants, the cloth ignores a press at once, but not a second later" {
+  tab = open_tab("/")
+  for button in ["Remnants", "Close"] { tab.click(button) }
+  expect_only_a_later_press_to_sew(tab, 12.5, 7.4)
 }
 
 test "two fingers sew nothing" {
@@ -116,6 +147,23 @@ test "a finger that lands just after a dialog closes ends a mouse's press that h
   touch(tab, 15.65, 5.0)
   tab.pointer_up()
   expect sewn(tab) == [0, 0, 0]
+}
+
+test "a resting finger stops a click on Hint, but not the keys, Pins or picking a panel" {
+  set_time_limit(120s)
+  tab = Screen { width: 1024, height: 768 }.open("/")
+  touch(tab, 15.65, 5.0)
+  tab.click("Hint")
+  expect sewn(tab) == [0, 0, 0] and tally(tab) == "0 dead ends · 0 hints"
+  tab.press("h")
+  expect verdict(tab)[0] == "Can be finished, with 21 diamonds to go"
+  tab.press_in("Undo", "enter")
+  expect verdict(tab)[0] == "Can be finished, with 22 diamonds to go"
+  expect tally(tab) == "0 dead ends · 1 hint"
+  tab.click("Pins")
+  expect is_pinning(tab)
+  tab.click(css(".tag", text: "3"))
+  expect heading(tab) == "Collar"
 }
 
 // The menu takes the release, so the page never hears of it. On a Mac, Ctrl and a click do this.

@@ -1,5 +1,5 @@
 import test_tabs { BoundingBox, BrowserTab, css, open_tab, wait }
-import ../player { finish_by_hints, open_with_finished, sewn }
+import ../player { finish_by_hints, open_with_finished, sewn, tally }
 
 with test_tabs
 
@@ -39,6 +39,23 @@ test "a panel that was laid flat tilts again when it's finished again" {
   finish_by_hints(tab)
   for button in ["Lay it flat", "Undo", "Redo"] { tab.click(button) }
   expect tab.is_visible("Lay it flat")
+}
+
+test "a panel that was laid flat stays so when it's picked again, until it's left" {
+  set_time_limit(120s)
+  tab = open_tab("/")
+  tab.set_frame_rate(4)
+  finish_by_hints(tab)
+  expect tally(tab) == "0 dead ends · 22 hints"
+  for button in ["Lay it flat", "Left cuff, sewn"] { tab.click(button) }
+  wait(4s)
+  expect tab.count(css("#relief")) == 0
+  expect tab.texts(css(".verdict button")) == ["Tilt it", "Next panel"]
+
+  for piece in ["Collar", "Left cuff, sewn"] { tab.click(piece) }
+  wait(4s)
+  expect tab.count(css("#relief")) == 1
+  expect tab.texts(css(".verdict button")) == ["Lay it flat", "Next panel"]
 }
 
 test "with reduced motion the cubes appear at once, and keys and drags turn them" {

@@ -1,5 +1,5 @@
 import test_tabs { BrowserTab, css, open_tab }
-import ../player { click, open_at, verdict }
+import ../player { click, open_at, sewn, tally, verdict }
 import ../rules/model
 import ../rules/pieces { Piece }
 import ../rules/samples { played, saved_work }
@@ -36,6 +36,22 @@ test "the next dead end isn't shaded until that's asked for too" {
   expect tab.count(css(".trouble")) == 0
   click(tab, 12.9, 8.0)
   expect verdict(tab)[0] == "Dead end" and tab.count(css(".trouble")) == 0
+}
+
+test "the trouble spot stays shaded through more sewing, until the panel is left" {
+  tab = open_tab("/")
+  click(tab, 12.9, 8.0)
+  tab.click("Show the trouble spot")
+  click(tab, 16.5, 16.6)
+  expect sewn(tab).sum() == 2 and tally(tab) == "1 dead end · 0 hints"
+  expect tab.count(css(".trouble")) == 1
+  expect verdict(tab)[1] == "One purple triangle has no free neighbor to pair with."
+  tab.click("Left cuff")
+  expect tab.count(css(".trouble")) == 1
+
+  for piece in ["Collar", "Left cuff"] { tab.click(piece) }
+  expect tab.count(css(".trouble")) == 0
+  expect verdict(tab)[1] == "One downward triangle has no free neighbor to pair with."
 }
 
 // The triangles that are drawn in a group, each of which must have its own number in its middle.
