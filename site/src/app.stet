@@ -8,6 +8,7 @@ import ./views/basket { Basket }
 import ./views/board { Board }
 import ./views/chooser { Chooser }
 import ./views/cloth { Textures }
+import ./views/dialogs
 import ./views/finale { Finale }
 import ./views/help { Help }
 import ./views/stage { Stage }
@@ -23,14 +24,14 @@ claim never uses game.start_over except [tools.start_over]
 // Starting over can't be undone, so the player has always agreed to it.
 claim before game.start_over() { dialog.confirm returned true }
 
+// No dialog goes round dialogs.stet, which keeps a double press off the cloth behind it.
+claim never uses dialog.confirm except [dialogs.confirm_loss]
+claim never uses dialog.Dialog except [dialogs.Modal]
+
 view Page() {
   var keys = shortcuts.Listener()
-  var shows_help = false
 
-  fn close_help() {
-    @shows_help = false
-    board.uncover()
-  }
+  live help = dialogs.popup()
 
   <div
     class="workshop dark"
@@ -42,7 +43,7 @@ view Page() {
     <header class="masthead">
       <h1>"The Harlequin’s Coat"</h1>
       <p>"Ten ragged panels, three ways to lay a diamond, and not one triangle to spare."</p>
-      <button aria-label="How to play" on.click={@shows_help = true}>
+      <button aria-label="How to play" on.click={@help.open()}>
         <Icon name={icons.book_open}/><span>"How to play"</span>
       </button>
     </header>
@@ -61,8 +62,8 @@ view Page() {
     </main>
     <Wardrobe/>
     if not game.shows_whole_coat { <Basket/> }
-    if @shows_help { <Help on.close={close_help()}/> }
-    if chooser.is_open { <Chooser/> }
+    if @help.is_open { <Help state={@help}/> }
+    if chooser.box.is_open { <Chooser/> }
     <dialog.ConfirmDialog/>
     <toasts.ToastList/>
   </div>

@@ -5,18 +5,8 @@ import ../shapes/frame { Frame }
 import ../shapes/plane { Point }
 import ../shapes/stroke { Stroke }
 import ./cloth { Cloth, Ghost, HintMarks, Pin, Silk }
-import ./fingers
+import ./presses
 import ./trouble { TroubleSpot }
-
-pub const double_click_time = 500ms
-
-// Call this as a dialog closes or the cloth scrolls into sight, or the second half of a double
-// click sews it.
-pub action uncover() {
-  restart if running
-
-  await sleep(double_click_time)
-}
 
 pub view Board() {
   var aim: Aim? = none
@@ -47,14 +37,14 @@ pub view Board() {
   }
 
   fn press(event: PointerEvent) {
-    if event.button != 0 { return }
-
-    // Another finger means a pinch or a resting hand, and then nothing should be sewn.
-    if fingers.any_on_panel(besides: event.id) { return cancel() }
-    if @stroke is some(stroke) and stroke.pointer != event.id { return cancel() }
-    if uncover.running { return }
-    @aim = Aim.at(point_of(event))
-    @stroke = Stroke(event.id, point_of(event))
+    match presses.effect_on_cloth(event, @stroke) {
+      :begins_stroke => {
+        @aim = Aim.at(point_of(event))
+        @stroke = Stroke(event.id, point_of(event))
+      }
+      :cancels_stroke => cancel()
+      :is_ignored => {}
+    }
   }
 
   fn move(event: PointerEvent) {
@@ -78,11 +68,6 @@ pub view Board() {
   fn release(event: PointerEvent) {
     if @stroke?.pointer != event.id { return }
     if @stroke.take()?.is_tap == true { tap() }
-  }
-
-  // The menu would swallow the release of a button. A finger that's held still isn't affected.
-  fn yield_to_menu() {
-    if not fingers.any_on_panel() { cancel() }
   }
 
   fn cancel() {
@@ -127,7 +112,7 @@ pub view Board() {
     on.pointerup={release(event)}
     on.pointercancel={cancel()}
     on.pointerleave={cancel()}
-    on.contextmenu={yield_to_menu()}
+    on.contextmenu={if presses.menu_cancels_stroke() { cancel() }}
   >
     <Cloth cut={game.cut}/>
     for diamond in game.panel.diamonds key diamond { <Silk diamond={diamond}/> }

@@ -1,11 +1,10 @@
 // The box of remnants, from which the player picks one to sew.
 import icons { Icon }
-import widgets/dialog
 import ../game
 import ../rules/remnant { Grade, Remnant, last_number, read_number }
-import ./board
+import ./dialogs { Modal }
 
-pub var is_open = false
+pub live box = dialogs.popup()
 
 table blurb(grade: Grade) -> Str {
   :easy   => "20–30 diamonds, a trap or a few"
@@ -14,17 +13,12 @@ table blurb(grade: Grade) -> Str {
 }
 
 pub view RemnantsButton() {
-  <button on.click={@is_open = true}><Icon name={icons.package_open}/>"Remnants"</button>
-}
-
-fn close() {
-  @is_open = false
-  board.uncover()
+  <button on.click={@box.open()}><Icon name={icons.package_open}/>"Remnants"</button>
 }
 
 fn choose(chosen: Remnant) {
   game.take_out(chosen)
-  close()
+  @box.close()
   Window.focus("board")
   Window.scroll_into_view("bench")
 }
@@ -45,10 +39,10 @@ pub view Chooser() {
     @refusal = "No untouched {@grade.name} remnant is left in the box."
   }
 
-  <dialog.Dialog class="box" aria-label="The box of remnants" on.close={close()}>
+  <Modal class="box" aria-label="The box of remnants" state={@box}>
     <header>
       <h2>"The box of remnants"</h2>
-      <button on.click={close()}>"Close"</button>
+      <button on.click={@box.close()}>"Close"</button>
     </header>
     <form on.submit={open_typed()} on.input={@refusal = ""}>
       <fieldset>
@@ -86,7 +80,7 @@ pub view Chooser() {
       <p id="refusal" role="alert">{@refusal}</p>
     </form>
     for shelved in Grade.all { <Shelf grade={shelved}/> }
-  </dialog.Dialog>
+  </Modal>
 }
 
 view Shelf(grade: Grade) {

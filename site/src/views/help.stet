@@ -1,5 +1,4 @@
 // How to play, in three pictures that the game's own rules draw.
-import widgets/dialog
 import widgets/shortcuts
 import ../commands
 import ../game
@@ -9,6 +8,7 @@ import ../rules/outlook { survey }
 import ../rules/panel { Panel }
 import ../shapes/frame { Frame }
 import ./cloth { Cloth, Silk }
+import ./dialogs { Modal, popup }
 import ./trouble { TroubleSpot }
 
 const sampler = Cut.from_chart(0, 1, " ^v^v^\n^v^v^v^\nv^v^v^v\n v^v^v")
@@ -16,11 +16,11 @@ const good_start: List<Diamond> = [diamond_at(1, 3, :right)]
 const false_step = good_start + [diamond_at(1, 1, :right), diamond_at(1, 7, :left)]
 const cube = good_start + [diamond_at(1, 5, :upright), diamond_at(2, 4, :left)]
 
-pub view Help(on.close) {
-  <dialog.Dialog class="help" aria-label="How to play" on.close={on.close()}>
+pub view Help(state: popup) {
+  <Modal class="help" aria-label="How to play" state={state}>
     <header>
       <h2>"How to play"</h2>
-      <button class="primary" on.click={on.close()}>
+      <button class="primary" on.click={state.close()}>
         if game.open_remnant is none { "Back to the coat" } else { "Back to the remnant" }
       </button>
     </header>
@@ -47,7 +47,7 @@ pub view Help(on.close) {
       </p>
       <shortcuts.Sheet commands={commands.all}/>
     </div>
-  </dialog.Dialog>
+  </Modal>
 }
 
 view Figure(diamonds: [Diamond], shows_rest: Bool = false, children: view()) {

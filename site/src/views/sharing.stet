@@ -1,14 +1,14 @@
 // Shows a link that the browser wouldn't copy.
-import widgets/dialog
+import ./dialogs { Modal, popup }
 
-pub view LinkToCopy(link: Str, on.close) {
-  <dialog.Dialog aria-label="The link to this remnant" on.close={on.close()}>
-    <form on.submit={on.close()}>
+pub view LinkToCopy(link: Str, state: popup) {
+  <Modal aria-label="The link to this remnant" state={state}>
+    <form on.submit={state.close()}>
       <label>
         "This browser wouldn’t copy the link, so here it is."
         <textarea readonly autofocus value={link}></textarea>
       </label>
       <footer><button class="primary">"Done"</button></footer>
     </form>
-  </dialog.Dialog>
+  </Modal>
 }

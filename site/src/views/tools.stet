@@ -1,13 +1,12 @@
 // The heading of the bench, with the panel's tally and the buttons that act on it.
 import browser
 import icons { Icon }
-import widgets/dialog
 import widgets/toasts
 import ../game
 import ../rules/remnant { Remnant }
 import ../rules/work { Move, Work }
-import ./board
-import ./fingers
+import ./dialogs
+import ./presses
 import ./sharing { LinkToCopy }
 
 pub view Heading(title: Str, dead_ends: Int, hints: Int) {
@@ -20,16 +19,15 @@ pub view Heading(title: Str, dead_ends: Int, hints: Int) {
 }
 
 pub view Tools() {
-  var uncopied_link: Text? = none
+  var uncopied_link = ""
+
+  live link_dialog = dialogs.popup()
 
   fn copy_link(shared: Remnant) {
     link = "{window.origin}{game.address_of(shared)}"
-    if await Clipboard.write(link) { toasts.show("Link copied.") } else { @uncopied_link = link }
-  }
-
-  fn put_link_away() {
-    @uncopied_link = none
-    board.uncover()
+    if await Clipboard.write(link) { return toasts.show("Link copied.") }
+    @uncopied_link = link
+    @link_dialog.open()
   }
 
   task ask_for_pins {
@@ -39,15 +37,13 @@ pub view Tools() {
     count = game.pins_asked_for.size
     pins = count.with_noun("pin", "pins")
     advice = if count > 1 { " You may lose fewer by choosing for yourself." } else { "" }
-    is_willing = await dialog.confirm(
+    is_willing = await dialogs.confirm_loss(
       "Take out {pins} for a hint?",
       detail: "Your pinned diamonds make a dead end by themselves. The hint keeps each one that it can, oldest first, and would unpin and unpick {count} of them.{advice}",
       accept: "Take out {pins}",
       decline: "Keep my pins",
-      is_destructive: true,
     )
 
-    board.uncover()
     game.answer_for_pins(is_willing)
   }
 
@@ -69,7 +65,7 @@ pub view Tools() {
       <button
         class="ghost"
         disabled={game.work == Work()}
-        on.click={if is_heeded(event) { await start_over() }}
+        on.click={if presses.counts_on_tool(event) { await start_over() }}
       >
         <Icon name={icons.scissors}/>"Start over"
       </button>
@@ -80,24 +76,19 @@ pub view Tools() {
       }
     </div>
   </header>
-  if @uncopied_link is some(uncopied) { <LinkToCopy link={uncopied} on.close={put_link_away()}/> }
+  if @link_dialog.is_open { <LinkToCopy link={@uncopied_link} state={@link_dialog}/> }
 }
 
-// While a finger rests on the panel, no press changes the work. A key's click has no count.
-fn is_heeded(click: PointerEvent) -> Bool { click.click_count == 0 or not fingers.any_on_panel() }
-
 fn play(click: PointerEvent, move: Move) {
-  if is_heeded(click) { game.play(move) }
+  if presses.counts_on_tool(click) { game.play(move) }
 }
 
 fn start_over() {
-  is_sure = await dialog.confirm(
+  is_sure = await dialogs.confirm_loss(
     "Start this panel over?",
     detail: "Its diamonds are unpicked for good, and its dead ends and hints are forgotten.",
     accept: "Unpick it all",
-    is_destructive: true,
   )
 
-  board.uncover()
   if is_sure { game.start_over() }
 }

@@ -1,39 +1,15 @@
 // The whole coat as it stands, from which the player picks a piece to sew.
-import browser
 import ../game
 import ../rules/cut { Cut }
 import ../rules/pieces { Piece, whole_coat }
 import ../rules/work { Work }
 import ../shapes/frame { Frame }
 import ../shapes/plane { Point }
-import ./board
 import ./chooser { RemnantsButton }
 import ./cloth { Silk, Trimmings }
+import ./presses
 
 const star_shape = "0,-36 10,-13 34,-11 16,5 21,29 0,17 -21,29 -16,5 -34,-11 -10,-13"
-
-// The second half of a double click lands within this many pixels of the first.
-const double_click_reach = 24.0
-
-// A click that has just picked a panel, and how far down the page was scrolled then.
-var latest_pick: (MouseEvent, F64)? = none
-
-// A pick may scroll a button such as Hint under the pointer. Stet keeps a double click off that,
-// but only if the browser counts it as one, which it doesn't if the mouse is a little slow or
-// unsteady.
-task drop_second_click {
-  restart on @latest_pick
-
-  (first, scroll_y) = @latest_pick else return
-  window.on_click(next => {
-    if window.scroll_y == scroll_y or next.detail == 0 { return }
-    distance = (next.screen_x - first.screen_x).hypot(next.screen_y - first.screen_y)
-    if distance <= double_click_reach { next.stop_propagation() }
-  }, capture: true)
-
-  await sleep(board.double_click_time)
-  @latest_pick = none
-}
 
 pub view Wardrobe() {
   live frame = Frame.showing(whole_coat.extent())
@@ -76,9 +52,8 @@ view CoatPiece(piece: Piece, work: Work) {
   }
 
   fn press(event: PointerEvent) {
-    @latest_pick = browser.event_of(event.handle)?.as<MouseEvent>().map(it => (it, window.scroll_y))
+    presses.note_pick(event)
     choose()
-    board.uncover()
   }
 
   <g
