@@ -2,6 +2,7 @@ import icons { Icon }
 import widgets/dialog
 import widgets/shortcuts
 import widgets/toasts
+import ./address
 import ./commands
 import ./game
 import ./views/basket { Basket }
@@ -48,7 +49,7 @@ view Page() {
       </button>
     </header>
     <main id="bench" class="bench">
-      if game.is_address_wrong {
+      if address.is_wrong {
         <p class="no-such" role="alert">"There’s no such remnant, so here’s the coat."</p>
       }
       if game.shows_whole_coat {

@@ -1,45 +1,18 @@
 // The state of the game, and the moves that change it.
-import router
-import storage
 import extra/undo { History }
+import ./address
 import ./cubes/landscape
-import ./rules/box { RemnantBox }
+import ./rules/bench { Bench, PanelId }
 import ./rules/grid { Diamond }
 import ./rules/hint { Hint }
 import ./rules/outlook { survey }
 import ./rules/pieces { Piece }
-import ./rules/progress { Progress }
-import ./rules/remnant { Remnant }
-import ./rules/stock { pattern_of }
 import ./rules/work { Move, Snapshot, Work }
+import ./saves
 
-// Earlier versions saved the coat in :local. It's carried on from there, until the first save here.
-var earlier_coat: Progress = read_earlier_coat() else Progress {}
+live saved = saves.both(on.outside_change: catch_up())
 
-live saved = storage.slot(
-  "harlequin-coat",
-  @earlier_coat,
-  from_text: Progress.from_save,
-  area: :unsent,
-  on.outside_change: catch_up(),
-)
-
-// A tab that still has an earlier version would drop these from the coat's save.
-live saved_box = storage.slot(
-  "harlequin-remnants",
-  RemnantBox(),
-  from_text: RemnantBox.from_save,
-  area: :unsent,
-  on.outside_change: catch_up(),
-)
-
-live name_in_address = router.query("remnant")
-live addressed = if @name_in_address is some(name) { Remnant.named(name) } else { none }
-pub live is_address_wrong = @name_in_address is not none and @addressed is none
-
-// While a remnant is open, it lies on the bench over the coat's piece.
-pub var piece: Piece = @saved.value.last_opened
-pub var open_remnant: Remnant? = @addressed
+var bench = Bench(@saved.coat.last_opened, address.named_remnant)
 
 // This is none once any other move has followed the hint.
 pub var latest_hint: Hint? = none
@@ -55,19 +28,24 @@ pub var pins_asked_for: List<Diamond> = []
 var history = History<Snapshot>.new()
 var wants_trouble_shown = false
 var wants_flat = false
-var wants_whole_coat = true
 
-pub live coat = @saved.value
+pub live coat = @saved.coat
+pub live remnants = @saved.remnants
 pub live finished = @coat.finished()
+live is_coat_finished = @finished.size == Piece.all.size
+pub live shows_whole_coat = @bench.shows_whole_coat(@is_coat_finished)
 
-pub live shows_whole_coat =
-  @open_remnant is none and @wants_whole_coat and @finished.size == Piece.all.size
+pub live open_panel = @bench.open_panel()
 
-pub live shows_piece = @open_remnant is none and not @shows_whole_coat
-pub live remnants = @saved_box.value
-pub live title = @open_remnant?.title() else @piece.title
-pub live work = if @open_remnant is some(it) { @remnants.work(it) } else { @coat.work(@piece) }
-pub live pattern = if @open_remnant is some(it) { pattern_of(it) } else { @piece.pattern() }
+pub live shown_piece: Piece? = if @open_panel is :piece(piece) and not @shows_whole_coat {
+  piece
+} else {
+  none
+}
+
+pub live title = @open_panel.title()
+pub live work = @saved.work(@open_panel)
+pub live pattern = @open_panel.pattern()
 pub live cut = @pattern.cut
 pub live panel = @work.panel(@pattern)
 pub live pins = @work.pins(@pattern)
@@ -100,28 +78,17 @@ tested claim match @latest_hint {
   none => true
 }
 
-pub fn open(chosen: Piece) {
-  if @name_in_address is not none { router.step("/") }
-  turn_to(none)
-  @wants_whole_coat = false
-  if chosen == @piece { return }
-  @piece = chosen
-  keep_last_opened(chosen)
-  forget_moves()
-}
-
-pub fn address_of(chosen: Remnant) -> Href { "/?remnant={chosen.name()}" }
-
-pub fn take_out(chosen: Remnant) {
-  if chosen != @addressed { router.step(address_of(chosen)) }
-  turn_to(chosen)
+pub fn open(chosen: PanelId) {
+  address.step_to(chosen.as_remnant())
+  if chosen is :piece(piece) { keep_last_opened(piece) }
+  change_bench(@bench.showing(chosen))
 }
 
 // Back and Forward change only the address.
 task follow_address {
-  restart on @addressed
+  restart on address.named_remnant
 
-  turn_to(@addressed)
+  change_bench(@bench.with_remnant(address.named_remnant))
 }
 
 // Another tab's move can bring a panel out from behind the whole coat, and it opens with Pins off.
@@ -131,17 +98,17 @@ task stop_pinning {
   @is_pinning = false
 }
 
-fn turn_to(chosen: Remnant?) {
+fn change_bench(changed: Bench) {
+  is_another_panel = changed.open_panel() != @open_panel
+  @bench = changed
   @is_pinning = false
-  if chosen == @open_remnant { return }
-  @open_remnant = chosen
-  forget_moves()
+  if is_another_panel { forget_moves() }
 }
 
 // `given_up` has the pins that the player has agreed to lose to a hint.
 pub fn play(move: Move, given_up: [Diamond] = []) {
   // Another tab may have saved a move that this one hasn't heard of, and its counts must stand.
-  if @open_remnant is none { @saved.read_again() } else { @saved_box.read_again() }
+  @saved.read_again(@open_panel)
   needed = if move == :hint { @work.pins_in_the_way(@pattern) } else { [] }
   if needed != given_up {
     @pins_asked_for = needed
@@ -159,7 +126,7 @@ pub fn play(move: Move, given_up: [Diamond] = []) {
   // A finished panel that's been laid flat stays so while it's being pinned.
   if @panel.diamonds == sewn_before { return }
   @wants_flat = false
-  if @open_remnant is none { @wants_whole_coat = @finished.size == Piece.all.size }
+  @bench.want_whole_coat(@is_coat_finished)
 
   // Each new dead end is a puzzle of its own, so it isn't shaded until the player asks.
   if not @is_dead_end { @wants_trouble_shown = false }
@@ -187,24 +154,16 @@ pub fn toggle_trouble() {
 pub fn toggle_tilt() { @wants_flat = not @wants_flat }
 
 pub fn show_whole_coat() {
-  @wants_whole_coat = true
+  @bench.want_whole_coat(true)
   @wants_flat = false
 }
 
-fn read_earlier_coat() -> Progress? {
-  Progress.from_save(try Storage.get(:local, "harlequin-coat"))
+fn keep_last_opened(piece: Piece) {
+  if piece != @bench.piece { @saved.keep_last_opened(piece) }
 }
 
-fn keep_last_opened(chosen: Piece) { @saved.change(it => it.last_opened = chosen) }
-
 fn keep(changed: Work) {
-  if @open_remnant is some(current) {
-    @saved_box.change(it => it.keep(current, changed))
-  } else {
-    current = @piece
-    @saved.change(it => it.works[current] = copy changed)
-  }
-
+  @saved.keep(@open_panel, changed)
   @last_seen = changed
 }
 

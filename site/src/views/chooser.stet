@@ -17,14 +17,14 @@ pub view RemnantsButton() {
 }
 
 fn choose(chosen: Remnant) {
-  game.take_out(chosen)
+  game.open(:remnant(chosen))
   @box.close()
   Window.focus("board")
   Window.scroll_into_view("bench")
 }
 
 pub view Chooser() {
-  var grade: Grade = game.open_remnant?.grade else :easy
+  var grade: Grade = game.open_panel.as_remnant()?.grade else :easy
   var typed = ""
   var refusal = ""
 
@@ -34,7 +34,7 @@ pub view Chooser() {
   }
 
   fn surprise() {
-    choices = game.remnants.surprises(@grade, game.open_remnant)
+    choices = game.remnants.surprises(@grade, game.open_panel.as_remnant())
     if not choices.is_empty() { return choose(choices[Random.below(choices.size)]) }
     @refusal = "No untouched {@grade.name} remnant is left in the box."
   }

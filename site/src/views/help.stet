@@ -21,7 +21,7 @@ pub view Help(state: popup) {
     <header>
       <h2>"How to play"</h2>
       <button class="primary" on.click={state.close()}>
-        if game.open_remnant is none { "Back to the coat" } else { "Back to the remnant" }
+        if game.open_panel is :piece(_) { "Back to the coat" } else { "Back to the remnant" }
       </button>
     </header>
     <div class="figures">

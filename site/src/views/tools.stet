@@ -2,6 +2,7 @@
 import browser
 import icons { Icon }
 import widgets/toasts
+import ../address
 import ../game
 import ../rules/remnant { Remnant }
 import ../rules/work { Move, Work }
@@ -24,7 +25,7 @@ pub view Tools() {
   live link_dialog = dialogs.popup()
 
   fn copy_link(shared: Remnant) {
-    link = "{window.origin}{game.address_of(shared)}"
+    link = "{window.origin}{address.of(shared)}"
     if await Clipboard.write(link) { return toasts.show("Link copied.") }
     @uncopied_link = link
     @link_dialog.open()
@@ -47,7 +48,7 @@ pub view Tools() {
     game.answer_for_pins(is_willing)
   }
 
-  <header class.remnant={game.open_remnant is not none}>
+  <header class.remnant={game.open_panel is :remnant(_)}>
     <Heading title={game.title} dead_ends={game.work.dead_ends()} hints={game.work.hints()}/>
     <div class="tools">
       <button class="ghost" disabled={not game.can_undo} on.click={play(event, :undo)}>
@@ -69,7 +70,7 @@ pub view Tools() {
       >
         <Icon name={icons.scissors}/>"Start over"
       </button>
-      if game.open_remnant is some(shared) {
+      if game.open_panel is :remnant(shared) {
         <button class="ghost" on.click={await copy_link(shared)}>
           <Icon name={icons.link}/>"Copy link"
         </button>

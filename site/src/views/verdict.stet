@@ -1,5 +1,6 @@
 // Says whether the panel can still be finished.
 import ../game
+import ../rules/pieces { Piece }
 import ../rules/pocket { Pocket }
 import ../rules/progress { next_piece }
 import ../rules/remnant { Remnant }
@@ -14,20 +15,25 @@ pub view Verdict() {
       </button>
     } else if game.is_finished {
       <TiltButton/>
-      if game.open_remnant is some(current) {
-        <NextRemnant current={current}/>
-      } else if next_piece(game.piece, game.finished) is some(next) {
-        <button class="primary" on.click={game.open(next)}>"Next panel"</button>
-      } else {
-        <button class="primary" on.click={game.show_whole_coat()}>"See the whole coat"</button>
+      match game.open_panel {
+        :piece(current) => <NextPiece current={current}/>
+        :remnant(current) => <NextRemnant current={current}/>
       }
     }
   </Banner>
 }
 
+view NextPiece(current: Piece) {
+  if next_piece(current, game.finished) is some(next) {
+    <button class="primary" on.click={game.open(:piece(next))}>"Next panel"</button>
+  } else {
+    <button class="primary" on.click={game.show_whole_coat()}>"See the whole coat"</button>
+  }
+}
+
 view NextRemnant(current: Remnant) {
   if game.remnants.next_unfinished(current) is some(next) {
-    <button class="primary" on.click={game.take_out(next)}>
+    <button class="primary" on.click={game.open(:remnant(next))}>
       <span>"Next: {next.grade.title} " <span class="kind">"remnant "</span> "{next.number}"</span>
     </button>
   } else {

@@ -18,7 +18,7 @@ pub view Wardrobe() {
   <nav class="wardrobe" aria-label="The coat">
     <svg viewBox={@frame.view_box()} role="group" aria-label="Panels">
       for piece in Piece.all { <CoatPiece piece={piece} work={game.coat.work(piece)}/> }
-      if game.shows_piece {
+      if game.shown_piece is not none {
         <path class="chosen" d={plane.outline(game.cut.extent())}/>
       }
     </svg>
@@ -47,7 +47,7 @@ view CoatPiece(piece: Piece, work: Work) {
   }
 
   fn choose() {
-    game.open(piece)
+    game.open(:piece(piece))
     Window.scroll_into_view("bench")
   }
 
@@ -61,7 +61,7 @@ view CoatPiece(piece: Piece, work: Work) {
     role="button"
     tabindex="0"
     aria-label="{piece.title}{@standing}"
-    aria-current={piece == game.piece and game.shows_piece}
+    aria-current={piece == game.shown_piece}
     on.click={press(event)}
     on.keydown.enter={choose()}
     on.keydown.space.prevent={choose()}
