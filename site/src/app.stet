@@ -19,7 +19,8 @@ import ./views/wardrobe { Wardrobe }
 
 // Nothing is saved except by a move, by the Start over button or by opening a panel.
 claim never uses Storage.set except [game.keep, game.keep_last_opened]
-claim never uses game.keep except [game.play, game.start_over]
+claim never uses game.keep except [game.make, game.start_over]
+claim never uses game.make except [game.play, game.request_hint]
 claim never uses game.start_over except [tools.start_over]
 
 // Starting over can't be undone, so the player has always agreed to it.

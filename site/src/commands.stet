@@ -15,7 +15,7 @@ pub fn run(chosen: Action, is_repeat: Bool) {
   // They all act on the open panel, which is out of sight behind the whole coat.
   if game.shows_whole_coat { return }
   match chosen {
-    :hint => if not is_repeat { game.play(:hint) }
+    :hint => if not is_repeat { game.request_hint() }
     :trouble => game.toggle_trouble()
     :undo => game.play(:undo)
     :redo => game.play(:redo)

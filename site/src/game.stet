@@ -10,24 +10,38 @@ import ./rules/pieces { Piece }
 import ./rules/work { Move, Snapshot, Work }
 import ./saves
 
+// The player's time at one panel, none of which is saved. It ends when another panel is opened, or
+// when this one is started over or changed by another tab.
+data Sitting {
+  history: History<Snapshot> = History.new(),
+
+  // The work that the history leads up to.
+  last_seen: Work,
+
+  // This lasts until the next move.
+  latest_hint: Hint? = none,
+
+  // A pinned diamond has just refused to be unpicked. This lasts until another move is tried, or
+  // the Pins button is pressed.
+  has_met_pin: Bool = false,
+
+  // A hint would take out these pins, and the player hasn't yet said whether it may.
+  pins_asked_for: List<Diamond> = [],
+
+  // This lasts as long as the dead end does.
+  wants_trouble_shown: Bool = false,
+
+  // This lasts until a diamond is sewn or unpicked, or the whole coat is asked for.
+  wants_flat: Bool = false,
+}
+
 live saved = saves.both(on.outside_change: catch_up())
 
 var bench = Bench(@saved.coat.last_opened, address.named_remnant)
 
-// This is none once any other move has followed the hint.
-pub var latest_hint: Hint? = none
-
-// While this is on, a press on the cloth pins or unpins.
+// While this is on, a press on the cloth pins or unpins. It lasts until any panel is opened, even
+// the same one, or the whole coat shows.
 pub var is_pinning = false
-
-// The last thing tried was to unpick a pinned diamond.
-pub var has_met_pin = false
-
-// A hint would take out these pins, and the player is being asked whether to give them up.
-pub var pins_asked_for: List<Diamond> = []
-var history = History<Snapshot>.new()
-var wants_trouble_shown = false
-var wants_flat = false
 
 pub live coat = @saved.coat
 pub live remnants = @saved.remnants
@@ -52,7 +66,7 @@ pub live pins = @work.pins(@pattern)
 pub live outlook = survey(@panel)
 pub live is_dead_end = @outlook is :dead_end(_)
 pub live is_finished = @panel.is_finished()
-pub live is_tilted = @is_finished and not @wants_flat
+pub live is_tilted = @is_finished and not @sitting.wants_flat
 
 pub live covering = if @is_finished {
   some(landscape.covering(@cut, @panel.diamonds))
@@ -60,14 +74,16 @@ pub live covering = if @is_finished {
   none
 }
 
-// The work that the history leads up to.
-var last_seen: Work = @work
+var sitting = Sitting { last_seen: @work }
 
-pub live can_undo = @history.can_undo()
-pub live can_redo = @history.can_redo()
+pub live latest_hint = @sitting.latest_hint
+pub live has_met_pin = @sitting.has_met_pin
+pub live pins_asked_for = @sitting.pins_asked_for
+pub live can_undo = @sitting.history.can_undo()
+pub live can_redo = @sitting.history.can_redo()
 
 pub live shaded_pocket = match @outlook {
-  :dead_end(pocket) if @wants_trouble_shown => some(pocket)
+  :dead_end(pocket) if @sitting.wants_trouble_shown => some(pocket)
   else => none
 }
 
@@ -91,71 +107,89 @@ task follow_address {
   change_bench(@bench.with_remnant(address.named_remnant))
 }
 
+fn change_bench(changed: Bench) {
+  is_another_panel = changed.open_panel() != @open_panel
+  @bench = changed
+  @is_pinning = false
+  if is_another_panel { begin_sitting() }
+}
+
 // Another tab's move can bring a panel out from behind the whole coat, and it opens with Pins off.
-task stop_pinning {
+task switch_pins_off {
   run while @shows_whole_coat
 
   @is_pinning = false
 }
 
-fn change_bench(changed: Bench) {
-  is_another_panel = changed.open_panel() != @open_panel
-  @bench = changed
-  @is_pinning = false
-  if is_another_panel { forget_moves() }
+fn begin_sitting() { @sitting = Sitting { last_seen: @work } }
+
+// Undo would wipe out what another tab has sewn on this panel, so that ends the sitting.
+fn catch_up() {
+  if @work != @sitting.last_seen { begin_sitting() }
 }
 
-// `given_up` has the pins that the player has agreed to lose to a hint.
-pub fn play(move: Move, given_up: [Diamond] = []) {
-  // Another tab may have saved a move that this one hasn't heard of, and its counts must stand.
-  @saved.read_again(@open_panel)
-  needed = if move == :hint { @work.pins_in_the_way(@pattern) } else { [] }
-  if needed != given_up {
-    @pins_asked_for = needed
-    return
-  }
+// Another tab may have saved a move that this one hasn't heard of, and its counts must stand.
+fn hear_other_tabs() { @saved.read_again(@open_panel) }
 
-  @has_met_pin = move is :unpick(diamond) and @pins.has(diamond)
-  sewn_before = copy @panel.diamonds
-  var next = copy @work
-  outcome = next.play(move, @pattern, edit @history)
-  if outcome == :refused { return }
-  keep(next)
-  @latest_hint = if outcome is :hinted(given) { some(given) } else { none }
+// A hint may have to ask first, so it goes through `request_hint`.
+pub fn play(move: Move) {
+  proved require move != :hint
 
-  // A finished panel that's been laid flat stays so while it's being pinned.
-  if @panel.diamonds == sewn_before { return }
-  @wants_flat = false
-  @bench.want_whole_coat(@is_coat_finished)
+  hear_other_tabs()
+  make(move)
+}
 
-  // Each new dead end is a puzzle of its own, so it isn't shaded until the player asks.
-  if not @is_dead_end { @wants_trouble_shown = false }
+// Takes a hint if it would take out just the pins that the player has given up, and otherwise asks.
+pub fn request_hint(given_up: [Diamond] = []) {
+  hear_other_tabs()
+  needed = @work.pins_in_the_way(@pattern)
+  if needed == given_up { make(:hint) } else { @sitting.pins_asked_for = needed }
 }
 
 pub fn answer_for_pins(is_willing: Bool) {
-  given_up = replace(edit @pins_asked_for, [])
-  if is_willing { play(:hint, given_up: given_up) }
+  asked_for = replace(edit @sitting.pins_asked_for, [])
+  if is_willing { request_hint(given_up: asked_for) }
+}
+
+fn make(move: Move) {
+  @sitting.has_met_pin = move is :unpick(diamond) and @pins.has(diamond)
+  sewn_before = copy @panel.diamonds
+  var next = copy @work
+  outcome = next.play(move, @pattern, edit @sitting.history)
+  if outcome == :refused { return }
+  keep(next)
+  @sitting.latest_hint = if outcome is :hinted(given) { some(given) } else { none }
+  if @panel.diamonds != sewn_before { show_new_sewing() }
+}
+
+// Pinning doesn't come here, so a finished panel that's been laid flat stays so while it's pinned.
+fn show_new_sewing() {
+  @bench.want_whole_coat(@is_coat_finished)
+  @sitting.wants_flat = false
+
+  // Each new dead end is a puzzle of its own, so it isn't shaded until the player asks.
+  if not @is_dead_end { @sitting.wants_trouble_shown = false }
 }
 
 pub fn start_over() {
   keep(Work())
-  forget_moves()
+  begin_sitting()
 }
 
 pub fn toggle_pinning() {
   @is_pinning = not @is_pinning
-  @has_met_pin = false
+  @sitting.has_met_pin = false
 }
 
 pub fn toggle_trouble() {
-  @wants_trouble_shown = @is_dead_end and not @wants_trouble_shown
+  @sitting.wants_trouble_shown = @is_dead_end and not @sitting.wants_trouble_shown
 }
 
-pub fn toggle_tilt() { @wants_flat = not @wants_flat }
+pub fn toggle_tilt() { @sitting.wants_flat = not @sitting.wants_flat }
 
 pub fn show_whole_coat() {
   @bench.want_whole_coat(true)
-  @wants_flat = false
+  @sitting.wants_flat = false
 }
 
 fn keep_last_opened(piece: Piece) {
@@ -164,20 +198,5 @@ fn keep_last_opened(piece: Piece) {
 
 fn keep(changed: Work) {
   @saved.keep(@open_panel, changed)
-  @last_seen = changed
-}
-
-// Undo would wipe out what another tab has sewn on this panel, so that ends the history.
-fn catch_up() {
-  if @work != @last_seen { forget_moves() }
-}
-
-fn forget_moves() {
-  @history.clear()
-  @last_seen = @work
-  @wants_flat = false
-  @latest_hint = none
-  @pins_asked_for = []
-  @has_met_pin = false
-  @wants_trouble_shown = false
+  @sitting.last_seen = changed
 }

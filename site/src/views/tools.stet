@@ -5,7 +5,7 @@ import widgets/toasts
 import ../address
 import ../game
 import ../rules/remnant { Remnant }
-import ../rules/work { Move, Work }
+import ../rules/work { Work }
 import ./dialogs
 import ./presses
 import ./sharing { LinkToCopy }
@@ -51,13 +51,25 @@ pub view Tools() {
   <header class.remnant={game.open_panel is :remnant(_)}>
     <Heading title={game.title} dead_ends={game.work.dead_ends()} hints={game.work.hints()}/>
     <div class="tools">
-      <button class="ghost" disabled={not game.can_undo} on.click={play(event, :undo)}>
+      <button
+        class="ghost"
+        disabled={not game.can_undo}
+        on.click={if presses.counts_on_tool(event) { game.play(:undo) }}
+      >
         <Icon name={icons.undo_2}/>"Undo"
       </button>
-      <button class="ghost" disabled={not game.can_redo} on.click={play(event, :redo)}>
+      <button
+        class="ghost"
+        disabled={not game.can_redo}
+        on.click={if presses.counts_on_tool(event) { game.play(:redo) }}
+      >
         <Icon name={icons.redo_2}/>"Redo"
       </button>
-      <button class="ghost" disabled={game.is_finished} on.click={play(event, :hint)}>
+      <button
+        class="ghost"
+        disabled={game.is_finished}
+        on.click={if presses.counts_on_tool(event) { game.request_hint() }}
+      >
         <Icon name={icons.lightbulb}/>"Hint"
       </button>
       <button class="ghost" aria-pressed={game.is_pinning} on.click={game.toggle_pinning()}>
@@ -78,10 +90,6 @@ pub view Tools() {
     </div>
   </header>
   if @link_dialog.is_open { <LinkToCopy link={@uncopied_link} state={@link_dialog}/> }
-}
-
-fn play(click: PointerEvent, move: Move) {
-  if presses.counts_on_tool(click) { game.play(move) }
 }
 
 fn start_over() {
