@@ -12,6 +12,7 @@ import ./views/cloth { Textures }
 import ./views/dialogs
 import ./views/finale { Finale }
 import ./views/help { Help }
+import ./views/questions
 import ./views/stage { Stage }
 import ./views/tools { Tools }
 import ./views/verdict { Verdict }
@@ -21,7 +22,7 @@ import ./views/wardrobe { Wardrobe }
 claim never uses Storage.set except [game.keep, game.keep_last_opened]
 claim never uses game.keep except [game.make, game.start_over]
 claim never uses game.make except [game.play, game.request_hint]
-claim never uses game.start_over except [tools.start_over]
+claim never uses game.start_over except [questions.ask_to_start_over]
 
 // Starting over can't be undone, so the player has always agreed to it.
 claim before game.start_over() { dialog.confirm returned true }

@@ -6,8 +6,8 @@ import ../shapes/frame { Frame }
 import ./banner { Banner }
 import ./chooser { RemnantsButton }
 import ./cloth { Cloth, Pin, Silk }
+import ./heading { Heading }
 import ./stage { Stage }
-import ./tools { Heading }
 import ./verdict { TiltButton }
 
 pub view Finale() {
