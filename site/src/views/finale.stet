@@ -3,12 +3,11 @@ import ../cubes/landscape
 import ../game
 import ../rules/pieces { whole_coat }
 import ../shapes/frame { Frame }
-import ./banner { Banner }
 import ./chooser { RemnantsButton }
 import ./cloth { Cloth, Pin, Silk }
 import ./heading { Heading }
 import ./stage { Stage }
-import ./verdict { TiltButton }
+import ./verdict { TiltButton, VerdictStrip }
 
 pub view Finale() {
   live total = game.coat.total()
@@ -26,11 +25,11 @@ pub view Finale() {
       for diamond in @total.pins key diamond { <Pin diamond={diamond}/> }
     </svg>
   </Stage>
-  <Banner
+  <VerdictStrip
     title="Bravo! The coat is finished"
     detail="You sewed {@total.diamonds.size} diamonds, and built a mountain. Pick a panel to sew it another way."
   >
     <TiltButton/>
     <RemnantsButton/>
-  </Banner>
+  </VerdictStrip>
 }

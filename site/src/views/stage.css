@@ -1,9 +1,5 @@
 .stage { position: relative; flex: 1; min-height: 10rem }
 
-@media (max-height: 32rem) and (orientation: landscape) {
-  .stage { grid-area: 1 / 1 / 3; align-self: stretch }
-}
-
 .layer, .stage :global(svg) { position: absolute; inset: 0; width: 100%; height: 100% }
 .stage :global(svg) { touch-action: pinch-zoom; user-select: none; -webkit-tap-highlight-color: transparent }
 .stage :global(svg:focus) { outline: none }

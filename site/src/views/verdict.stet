@@ -1,14 +1,13 @@
-// Says whether the panel can still be finished.
+// The strip under the cloth, which says whether the panel can still be finished.
 import ../game
 import ../rules/pieces { Piece }
 import ../rules/pocket { Pocket }
 import ../rules/progress { next_piece }
 import ../rules/remnant { Remnant }
-import ./banner { Banner }
 import ./chooser { RemnantsButton }
 
 pub view Verdict() {
-  <Banner title={title()} detail={detail()} is_alarm={game.is_dead_end}>
+  <VerdictStrip title={title()} detail={detail()} is_alarm={game.is_dead_end}>
     if game.is_dead_end {
       <button class="primary" on.click={game.toggle_trouble()}>
         if game.shaded_pocket is none { "Show the trouble spot" } else { "Hide the trouble spot" }
@@ -20,7 +19,18 @@ pub view Verdict() {
         :remnant(current) => <NextRemnant current={current}/>
       }
     }
-  </Banner>
+  </VerdictStrip>
+}
+
+// `children` are its buttons.
+pub view VerdictStrip(title: Str, detail: Str, is_alarm: Bool = false, children: view()) {
+  <section class="verdict" class.alarm={is_alarm}>
+    <div role="status">
+      <h3>{title}</h3>
+      <p>{detail}</p>
+    </div>
+    children()
+  </section>
 }
 
 view NextPiece(current: Piece) {
