@@ -1,7 +1,7 @@
 // What the player has done on the remnants. It's saved apart from the coat.
 import json { Json }
-import ./progress
 import ./remnant { Grade, Remnant, last_number }
+import ./rescue
 import ./stock { pattern_of }
 import ./work { PackedWork, Work }
 
@@ -13,10 +13,10 @@ pub fn RemnantBox.new() -> RemnantBox { RemnantBox {} }
 // Returns none only if the text isn't JSON.
 pub fn RemnantBox.from_save(text: Str) -> RemnantBox? {
   if json.try_decode<RemnantBox>(text) is some(sound) { return sound }
-  damaged = try progress.read_leniently(text)
+  damaged = try rescue.read_leniently(text)
   var rescued = RemnantBox()
-  for entry in damaged.at("works").as_list() else json.no_items {
-    remnant = json.try_decode<Remnant>(entry.item(0).json()) else continue
+  for entry in rescue.items(damaged.at("works")) {
+    remnant = rescue.value<Remnant>(entry.item(0)) else continue
     rescued.works[remnant] = PackedWork.rescued(entry.item(1))
   }
 

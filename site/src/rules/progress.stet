@@ -2,6 +2,7 @@
 import json { Json }
 import ./grid { Diamond }
 import ./pieces { Piece }
+import ./rescue
 import ./work { Work }
 
 pub data Progress { last_opened: Piece = :left_cuff, works: Map<Piece, Work> = Map() }
@@ -10,28 +11,21 @@ Progress is Json
 // Returns none only if the text isn't JSON.
 pub fn Progress.from_save(text: Str) -> Progress? {
   if json.try_decode<Progress>(text) is some(sound) { return sound }
-  damaged = try read_leniently(text)
+  damaged = try rescue.read_leniently(text)
   Progress.rescued(damaged.root())
-}
-
-pub fn read_leniently(text: Str) -> json.Doc? {
-  leniently = json.Options { allow_duplicates: true, keep_deeper_raw: true }
-  json.parse_with(text, leniently) catch _ { return none }
 }
 
 // Keeps each part that can be read, so that one flaw doesn't lose the whole coat.
 fn Progress.rescued(saved: json.Node) -> Progress {
   var progress = Progress {}
-  if piece_named(saved.at("last_opened")) is some(piece) { progress.last_opened = piece }
-  for entry in saved.at("works").as_list() else json.no_items {
-    piece = piece_named(entry.item(0)) else continue
+  if rescue.value<Piece>(saved.at("last_opened")) is some(piece) { progress.last_opened = piece }
+  for entry in rescue.items(saved.at("works")) {
+    piece = rescue.value<Piece>(entry.item(0)) else continue
     progress.works[piece] = Work.rescued(entry.item(1))
   }
 
   progress
 }
-
-fn piece_named(name: json.Node) -> Piece? { json.try_decode<Piece>(name.json()) }
 
 // A reload reads back just what was saved.
 pub proof fn survives_a_reload(progress: Progress) {

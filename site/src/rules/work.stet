@@ -1,5 +1,5 @@
 // One attempt at a panel: its diamonds and their pins, the counts that decide its star, and the
-// moves that change them.
+// moves that change them. work_saves.stet has the forms in which it's saved.
 import json { Json }
 import extra/undo { History }
 import ./grid { Diamond }
@@ -7,6 +7,9 @@ import ./hint { Hint, is_truthful, spares_pins, take_hint }
 import ./outlook { survey }
 import ./panel { Panel, can_finish }
 import ./pattern { Pattern }
+import ./rescue
+
+part work_saves
 
 // Play can't come near this type's limit, and the counts of all the pieces add up in an Int.
 pub type Count = u32
@@ -26,75 +29,11 @@ pub type Work {
   }
   claim every method { (old self).is_flawless() or not @is_flawless() }
 
-pub Work is Json {
-  saved_pins as "pins"
-  saved_dead_ends as "dead_ends"
-  saved_hints as "hints"
-}
-
 pub fn Work.new() -> Work {
   // There's a star to lose, or the claims about losing it would say nothing.
   claim result.is_flawless() and result.dead_ends() == 0 and result.hints() == 0
 
   Work {}
-}
-
-// What's left of work whose saved text may be damaged.
-pub fn Work.rescued(saved: json.Node) -> Work {
-  Work {
-    diamonds: rescued_diamonds(saved, "diamonds"),
-    saved_pins: rescued_diamonds(saved, "pins"),
-    saved_dead_ends: rescued_count(saved, "dead_ends"),
-    saved_hints: rescued_count(saved, "hints"),
-  }
-}
-
-fn rescued_diamonds(saved: json.Node, name: Str) -> List<Diamond> {
-  listed = saved.at(name).as_list() else json.no_items
-  listed.filter_map(item => json.try_decode<Diamond>(item.json()))
-}
-
-fn rescued_codes(saved: json.Node, name: Str) -> List<Int> {
-  listed = saved.at(name).as_list() else json.no_items
-  listed.filter_map(item => item.as_int())
-}
-
-fn rescued_count(saved: json.Node, name: Str) -> Int {
-  count = saved.get(name) else return 0
-  count.as_int() else impossible_count
-}
-
-// Work in a tenth of the text. Unpacked, a full box wouldn't fit in a browser's storage.
-pub data PackedWork {
-  diamonds: List<Int> = [],
-  pins: List<Int> = [],
-  dead_ends: Int = 0,
-  hints: Int = 0,
-}
-
-PackedWork is Json
-
-pub fn Work.packed(self) -> PackedWork {
-  claim result.unpacked() == self
-
-  diamonds = @diamonds.map(diamond => diamond.code())
-  pins = @saved_pins.map(diamond => diamond.code())
-  PackedWork { diamonds, pins, dead_ends: @saved_dead_ends, hints: @saved_hints }
-}
-
-pub fn PackedWork.unpacked(self) -> Work {
-  diamonds = @diamonds.filter_map(Diamond.from_code)
-  saved_pins = @pins.filter_map(Diamond.from_code)
-  Work { diamonds, saved_pins, saved_dead_ends: @dead_ends, saved_hints: @hints }
-}
-
-pub fn PackedWork.rescued(saved: json.Node) -> PackedWork {
-  PackedWork {
-    diamonds: rescued_codes(saved, "diamonds"),
-    pins: rescued_codes(saved, "pins"),
-    dead_ends: rescued_count(saved, "dead_ends"),
-    hints: rescued_count(saved, "hints"),
-  }
 }
 
 // Saved text may have been edited, so each diamond is sewn afresh, and dropped if it doesn't fit.
