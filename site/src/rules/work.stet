@@ -78,16 +78,7 @@ pub fn Work.play(
   claim terminates
   claim never panics except ["deep recursion"]
 
-  claim (result == :refused) == match move {
-    :sew(diamond) => not before.fits(diamond)
-    :unpick(diamond) => not before.diamonds.has(diamond) or pins_before.has(diamond)
-    :pin(diamond) => not before.diamonds.has(diamond) or pins_before.has(diamond)
-    :unpin(diamond) => not pins_before.has(diamond)
-    :hint => before.is_finished()
-    :undo => not (old history).can_undo()
-    :redo => not (old history).can_redo()
-  }
-
+  claim (result == :refused) == is_refused(move, before, pins_before, old history)
   claim match result {
     :refused => identical(self, old self) and identical(history, old history)
     :made => is_made(move, before, @panel(pattern))
@@ -95,54 +86,26 @@ pub fn Work.play(
       move == :hint and can_finish(@panel(pattern)) and is_truthful(hint, before, @panel(pattern))
   }
 
-  // A move changes no pin but its own, except that a hint may have to give some up.
-  claim if result != :refused {
-    every diamond: Diamond {
-      is_pinned = @pins(pattern).has(diamond)
-      match move {
-        :sew(_) | :unpick(_) => is_pinned == pins_before.has(diamond)
-        :pin(chosen) => is_pinned == (pins_before.has(diamond) or diamond == chosen)
-        :unpin(chosen) => is_pinned == (pins_before.has(diamond) and diamond != chosen)
-        :hint => is_pinned == (pins_before.has(diamond) and @panel(pattern).diamonds.has(diamond))
-        :undo | :redo => true
-      }
-    }
-  }
+  claim result == :refused or are_pins_right(move, pins_before, @pins(pattern), @panel(pattern))
 
+  // A hint spares the pins that it can, and gives up just those that the player was asked for.
   claim if move == :hint { spares_pins(pins_before, before, @panel(pattern)) }
-
-  // It gives up just those that the player was asked for.
   claim if move == :hint {
     asked_for = (old self).pins_in_the_way(pattern)
     every pin in pins_before { @panel(pattern).diamonds.has(pin) != asked_for.has(pin) }
   }
 
-  // No move by hand loses a pinned diamond, and no pin costs anything.
+  // No move by hand loses a pinned diamond.
   claim if move is not :hint | :undo | :redo {
     every pin in pins_before { @panel(pattern).diamonds.has(pin) }
   }
 
-  claim if move is :pin(_) | :unpin(_) {
-    @dead_ends() == (old self).dead_ends() and @hints() == (old self).hints()
-  }
-
-  // Each hint is counted, and so is each stitch that makes a dead end. Coming back to one isn't,
-  // unless none has been counted.
   claim @hints() == counted((old self).hints(), result is :hinted(_))
-  claim @dead_ends() == counted(
-    (old self).dead_ends(),
-    @panel(pattern).diamonds != before.diamonds
-      and not can_finish(@panel(pattern))
-      and ((old self).dead_ends() == 0 or (move is :sew(_) and can_finish(before))),
-  )
+  claim @dead_ends()
+    == counted((old self).dead_ends(), is_new_dead_end(move, before, @panel(pattern), old self))
 
-  // A move loses the star if, and only if, it takes a hint, or sews or unpicks and leaves a dead
-  // end.
   claim if result != :refused {
-    @is_flawless()
-      == ((old self).is_flawless()
-        and move != :hint
-        and (can_finish(@panel(pattern)) or @panel(pattern).diamonds == before.diamonds))
+    @is_flawless() == ((old self).is_flawless() and not costs_star(move, before, @panel(pattern)))
   }
 
   start = @panel(pattern)
@@ -228,8 +191,15 @@ fn is_dead_end(panel: Panel) -> Bool { survey(panel) is :dead_end(_) }
 
 fn one_more(count: Count) -> Int { Int(count.saturating_add(1)) }
 
-spec fn counted(count: Count, is_due: Bool) -> Int {
-  if is_due and count < Count.max_value() { Int(count) + 1 } else { Int(count) }
+spec fn is_refused(move: Move, before: Panel, pins: [Diamond], history: History<Snapshot>) -> Bool {
+  match move {
+    :sew(diamond) => not before.fits(diamond)
+    :unpick(diamond) | :pin(diamond) => not before.diamonds.has(diamond) or pins.has(diamond)
+    :unpin(diamond) => not pins.has(diamond)
+    :hint => before.is_finished()
+    :undo => not history.can_undo()
+    :redo => not history.can_redo()
+  }
 }
 
 // A move by hand changes its own diamond, and no other.
@@ -241,6 +211,36 @@ spec fn is_made(move: Move, before: Panel, after: Panel) -> Bool {
     :hint => false
     :undo | :redo => true
   }
+}
+
+// A move changes no pin but its own, except that a hint's unpicking takes a diamond's pin with it.
+spec fn are_pins_right(move: Move, before: [Diamond], after: [Diamond], panel: Panel) -> Bool {
+  every diamond: Diamond {
+    match move {
+      :sew(_) | :unpick(_) => after.has(diamond) == before.has(diamond)
+      :pin(chosen) => after.has(diamond) == (before.has(diamond) or diamond == chosen)
+      :unpin(chosen) => after.has(diamond) == (before.has(diamond) and diamond != chosen)
+      :hint => after.has(diamond) == (before.has(diamond) and panel.diamonds.has(diamond))
+      :undo | :redo => true
+    }
+  }
+}
+
+spec fn counted(count: Count, is_due: Bool) -> Int {
+  if is_due and count < Count.max_value() { Int(count) + 1 } else { Int(count) }
+}
+
+// Each stitch that makes a dead end is counted. Coming back to one isn't, unless none has been.
+// Pinning changes no diamond, so it's never counted.
+spec fn is_new_dead_end(move: Move, before: Panel, after: Panel, work: Work) -> Bool {
+  after.diamonds != before.diamonds
+    and not can_finish(after)
+    and (work.dead_ends() == 0 or (move is :sew(_) and can_finish(before)))
+}
+
+// A move loses the star if, and only if, it takes a hint, or sews or unpicks and leaves a dead end.
+spec fn costs_star(move: Move, before: Panel, after: Panel) -> Bool {
+  move == :hint or (after.diamonds != before.diamonds and not can_finish(after))
 }
 
 // Undo brings back exactly the diamonds and pins from before a move, and Redo those from after it.
