@@ -1,5 +1,4 @@
-// A remnant plays as a panel of the coat does, never counts toward it, and is shared by its
-// address.
+// A remnant plays as a coat panel does, never counts toward the coat, and is shared by its address.
 import test_tabs { BrowserTab, css, open_tab, wait }
 import ./player {
   box_key, coat_key, finish_by_hints, heading, open_with_box, open_with_finished, press_diamonds,
